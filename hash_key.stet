@@ -1,0 +1,25 @@
+// The secret key that values are hashed with, so that nobody can craft values that collide.
+
+import arrays
+import siphash
+
+// The bytes are private, so a key can't be printed or written out by mistake.
+pub type HashKey { bytes: [u8; 16] }
+
+// Makes a new key. Profiles can only be merged if they share one.
+pub fn HashKey.random() -> HashKey uses Random.bytes {
+  HashKey { bytes: arrays.from_list<16, u8>(Random.bytes(16)) else panic("asked for 16 bytes") }
+}
+
+// For estimates that repeat from run to run. The bytes have to be random, and kept secret.
+pub fn HashKey.from_bytes(bytes: [u8; 16]) -> HashKey { HashKey { bytes } }
+
+internal fn HashKey.hash_number(self, number: i128) -> u64 {
+  low = u64.wrap(number)
+
+  // Nearly all numbers fit in one word, which is quicker to hash.
+  if Int.of(number) is not none { return siphash.siphash13(@bytes, low, []) }
+  siphash.siphash13(@bytes, low, u64.wrap(number >> 64).le_bytes())
+}
+
+internal fn HashKey.hash_text(self, text: Str) -> u64 { siphash.siphash13(@bytes, 0, text) }
