@@ -1,17 +1,11 @@
 // The secret key that values are hashed with, so that nobody can craft values that collide.
 
-import arrays
 import siphash
 
 // The bytes are private, so a key can't be printed or written out by mistake.
 pub type HashKey { bytes: [u8; 16] }
 
-// Makes a new key. Profiles can only be merged if they share one.
-pub fn HashKey.random() -> HashKey uses Random.bytes {
-  HashKey { bytes: arrays.from_list<16, u8>(Random.bytes(16)) else panic("asked for 16 bytes") }
-}
-
-// For estimates that repeat from run to run. The bytes have to be random, and kept secret.
+// The bytes have to be random, and kept secret.
 pub fn HashKey.from_bytes(bytes: [u8; 16]) -> HashKey { HashKey { bytes } }
 
 internal fn HashKey.hash_number(self, number: i128) -> u64 {

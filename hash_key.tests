@@ -10,5 +10,3 @@ test "numbers that share their low 64 bits have different hashes" {
   numbers: List<i128> = [-1, (1 << 64) - 1, (1 << 65) - 1, -(1 << 64) - 1, i128.max_value()]
   expect Set.of(numbers.map(number => key.hash_number(number))).size == numbers.size
 }
-
-expect HashKey.random() != HashKey.random()

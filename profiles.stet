@@ -2,3 +2,71 @@
 // where their quantiles fall.
 
 pub module
+
+import arrays
+import ./field
+import ./hash_key
+import ./hyperloglog
+import ./layout { Column, Layout }
+import ./quantiles
+import ./tally { Tally }
+import ./values
+import ./walk
+
+pub type Capacity = quantiles.Capacity
+pub type DistinctCount = field.DistinctCount
+pub type Field = field.Field
+pub type Fraction = field.Fraction
+pub type HashKey = hash_key.HashKey
+pub type Kind = values.Kind
+pub type Options = field.Options
+pub type Precision = hyperloglog.Precision
+pub type Value = values.Value
+
+// A type needs a line for this only if it has private fields, or fields to skip.
+pub trait Profiled = walk.Profiled
+
+// The profile of a batch of records, with a Field for each field path in R.
+pub type Profile<R: Profiled> { tally: Tally }
+
+// A type's paths are worked out once, when the program is built.
+const columns<R: Profiled>: List<Column> = columns_of<R>()
+
+fn columns_of<R: Profiled>() -> List<Column> {
+  var layout = Layout.new()
+  R.describe(edit layout, "")
+  layout.columns
+}
+
+// Makes a random key. Profiles can only be merged if they share one.
+pub fn new_key() -> HashKey uses Random.bytes {
+  HashKey.from_bytes(arrays.from_list<16, u8>(Random.bytes(16)) else panic("asked for 16 bytes"))
+}
+
+// Returns the profile of these records, to which more can be added.
+pub fn of<R: Profiled>(records: [R], key: HashKey, options: Options = Options {}) -> Profile<R> {
+  var profile = Profile<R>.new(key, options)
+  for record in records { profile.add(record) }
+  profile
+}
+
+pub fn Profile.new(key: HashKey, options: Options = Options {}) -> Profile<R> {
+  Profile { tally: Tally.new(columns<R>, key, options) }
+}
+
+pub fn Profile.add(edit self, record: R) { record.add_to(edit @tally, 0) }
+
+// Returns how many records have been added.
+pub fn Profile.count(self) -> Int { @tally.fields[0].count + @tally.fields[0].missing }
+
+// Returns each field's profile, in the order that the fields are declared.
+pub fn Profile.fields(self) -> [Field] {
+  // The first is for R itself, which has nothing to show if it's a record.
+  all = @tally.fields
+  if all[0].kind is :record { all[1..] } else { all }
+}
+
+// Returns the profile of a path such as "customer.age", or none if R has no such path.
+pub fn Profile.get(self, path: Str) -> read Field? {
+  @fields().first_where(field => field.path == path)
+}

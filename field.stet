@@ -1,0 +1,115 @@
+// The profile of one field.
+
+import ./hash_key { HashKey }
+import ./hyperloglog { HyperLogLog, Precision }
+import ./quantiles { Capacity, QuantileSketch }
+import ./values { Kind, Value }
+
+pub data Options {
+  // A distinct-count sketch has 2^precision registers. The default's standard error is 0.8%.
+  precision: Precision = 14,
+
+  // How many values fill a level of a quantile sketch. Doubling it about halves the rank error.
+  quantile_capacity: Capacity = 2048,
+}
+
+// This is a Decimal because a float would miss some ranks: 0.07 * 100.0 is more than 7.
+pub type Fraction = Decimal(9) where 0 <= it <= 1
+
+pub type DistinctCount = exact(Int) | estimate(Int)
+
+pub fn DistinctCount.count(self) -> Int {
+  match self {
+    :exact(count) | :estimate(count) => count
+  }
+}
+
+type Summary =
+  | counts_only
+  | numbers(HyperLogLog, QuantileSketch<i128>)
+  | texts(HyperLogLog, QuantileSketch<Text>)
+
+pub type Field {
+  pub readonly path: Text,
+  pub readonly kind: Kind,
+
+  // How many values were present, and how many were missing.
+  pub readonly count: Size = 0,
+  pub readonly missing: Size = 0,
+
+  summary: Summary,
+}
+
+internal fn Field.new(take path: Text, take kind: Kind, options: Options) -> Field {
+  summary: Summary = match kind {
+    :record => :counts_only
+    :integer => :numbers(HyperLogLog(options.precision), QuantileSketch(options.quantile_capacity))
+    :text => :texts(HyperLogLog(options.precision), QuantileSketch(options.quantile_capacity))
+  }
+
+  Field { path, kind, summary }
+}
+
+// Returns how many different values were present, or none for a nested record.
+pub fn Field.distinct(self) -> DistinctCount? {
+  match @summary {
+    :counts_only => none
+    :numbers(sketch, _) | :texts(sketch, _) =>
+      // An estimate can overshoot, but there can't be more distinct values than values.
+      :estimate(sketch.estimate().round().to_int_clamped(0, @count))
+  }
+}
+
+// Returns the value whose rank is `fraction * count`, rounded up, give or take `rank_error`. So 0.5
+// gives the median. Returns none if no value was present, or for a nested record.
+pub fn Field.quantile(self, fraction: Fraction) -> Value? {
+  if @count == 0 { return none }
+
+  rank = rank_of(fraction, @count)
+  match @summary {
+    :counts_only => none
+    :numbers(_, quantiles) => @kind.value_of_code(quantiles.at_rank(rank))
+    :texts(_, quantiles) => :text(quantiles.at_rank(rank))
+  }
+}
+
+// The most places by which a quantile can miss its rank among the sorted values.
+pub fn Field.rank_error(self) -> Size {
+  match @summary {
+    :counts_only => 0
+    :numbers(_, quantiles) => quantiles.rank_error()
+    :texts(_, quantiles) => quantiles.rank_error()
+  }
+}
+
+fn rank_of(fraction: Fraction, count: Size) -> Int {
+  billion = 1_000_000_000
+  max(1, Int((i128(fraction.units) * count + billion - 1) / billion))
+}
+
+internal fn Field.add_missing(edit self) { @missing += 1 }
+
+internal fn Field.add_record(edit self) {
+  require @summary is :counts_only
+
+  @count += 1
+}
+
+internal fn Field.add_code(edit self, code: i128, key: HashKey) {
+  match edit @summary {
+    :numbers(sketch, quantiles) => {
+      sketch.add(key.hash_number(code))
+      quantiles.add(code)
+    }
+    :counts_only | :texts(_, _) => panic("this kind of field has no codes")
+  }
+
+  @count += 1
+}
+
+internal fn Field.add_text(edit self, text: Str, key: HashKey) {
+  :texts(sketch, quantiles) = edit @summary else panic("this kind of field has no texts")
+  sketch.add(key.hash_text(text))
+  quantiles.add(text)
+  @count += 1
+}

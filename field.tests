@@ -1,0 +1,55 @@
+const key = HashKey.from_bytes([1; 16])
+
+fn field_of(numbers: [Int]) -> Field {
+  var field = Field.new("n", :integer, Options {})
+  for number in numbers { field.add_code(number, key) }
+  field
+}
+
+test rank_of {
+  0, 100               => 1
+  0.07, 100            => 7
+  0.5, 3               => 2
+  0.5, 4               => 2
+  0.99, 101            => 100
+  0.000000001, 1       => 1
+  1, 1_000_000_000_000 => 1_000_000_000_000
+}
+
+test "a field of numbers has counts and quantiles" {
+  var field = field_of([30, -10, 20, 20, 50])
+  field.add_missing()
+  expect field.count == 5 and field.missing == 1
+  expect field.distinct() == :estimate(4)
+  expect field.quantile(0) == :integer(-10)
+  expect field.quantile(0.5) == :integer(20)
+  expect field.quantile(0.99) == :integer(50)
+  expect field.rank_error() == 0
+}
+
+test "a field of text has quantiles in byte order" {
+  var field = Field.new("t", :text, Options {})
+  for text in ["pear", "", "fig", "fig", "Quince"] { field.add_text(text, key) }
+  expect field.distinct() == :estimate(4)
+  expect field.quantile(0.4) == :text("Quince")
+  expect field.quantile(1) == :text("pear")
+}
+
+test "an empty field has no quantiles" {
+  expect field_of([]).distinct() == :estimate(0)
+  expect field_of([]).quantile(0.5) is none
+}
+
+test "a nested record only has counts" {
+  var field = Field.new("r", :record, Options {})
+  field.add_record()
+  expect field.count == 1 and field.distinct() is none and field.quantile(0.5) is none
+}
+
+test "an estimate is never more than the count" {
+  var field = Field.new("n", :integer, Options { precision: 4 })
+  for number in 0..500 {
+    field.add_code(number, key)
+    expect field.distinct() is some(:estimate(estimate)) and 1 <= estimate <= field.count
+  }
+}

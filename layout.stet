@@ -1,0 +1,30 @@
+// Lists a type's field paths, each followed by the paths that are inside it.
+
+import ./values { Kind }
+
+// `end` is the position after the last of the columns that are inside this one.
+pub data Column { path: Text, kind: Kind, end: Size }
+
+// The first column is for the type itself, and its path is empty.
+pub type Layout { pub readonly columns: List<Column> = [] }
+
+pub fn Layout.new() -> Layout { Layout {} }
+
+// Adds a column that has nothing inside it.
+pub fn Layout.add(edit self, path: Str, take kind: Kind) {
+  @columns.push(Column { path, kind, end: @columns.size + 1 })
+}
+
+// Adds a column, and then the ones inside it.
+pub fn Layout.add_parent(edit self, path: Str, take kind: Kind, add_inner: fn(edit Layout)) {
+  at = @columns.size
+  @add(path, kind)
+  add_inner(edit self)
+  @columns[at].end = @columns.size
+}
+
+// A part that has no name, as in a tuple, goes by its position.
+pub fn part_path(parent: Str, name: Str, index: Int) -> Text {
+  step = if name.is_empty() { "{index}" } else { Text(name) }
+  if parent.is_empty() { step } else { "{parent}.{step}" }
+}

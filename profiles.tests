@@ -1,0 +1,1 @@
+expect new_key() != new_key()

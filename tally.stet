@@ -1,0 +1,27 @@
+// Holds a Field for each column of a layout, and counts values into them by position.
+
+import ./field { Field, Options }
+import ./hash_key { HashKey }
+import ./layout { Column }
+
+pub type Tally { key: HashKey, pub readonly fields: List<Field>, ends: List<Size> }
+  where ends.size == fields.size
+
+pub fn Tally.new(columns: [Column], key: HashKey, options: Options) -> Tally {
+  fields = columns.map(column => Field.new(column.path, column.kind, options))
+  Tally { key, fields, ends: columns.map(column => column.end) }
+}
+
+// Returns the position that follows this column and all that are inside it.
+pub fn Tally.after(self, at: Size) -> Size { @ends[at] }
+
+pub fn Tally.add_record(edit self, at: Size) { @fields[at].add_record() }
+
+pub fn Tally.add_code(edit self, at: Size, code: i128) { @fields[at].add_code(code, @key) }
+
+pub fn Tally.add_text(edit self, at: Size, text: Str) { @fields[at].add_text(text, @key) }
+
+// When a record is missing, so is each of its fields.
+pub fn Tally.add_missing(edit self, at: Size) {
+  for inner in at..@ends[at] { @fields[inner].add_missing() }
+}

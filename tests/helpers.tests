@@ -1,0 +1,15 @@
+import profiles { Field, HashKey, Profile, Profiled }
+
+pub const key = HashKey.from_bytes([1; 16])
+
+pub fn paths<R: Profiled>() -> List<Text> { Profile<R>.new(key).fields().map(field => field.path) }
+
+pub fn field_at<R: Profiled>(profile: Profile<R>, path: Str) -> Field {
+  profile.get(path) else panic("no profile for {path}")
+}
+
+// Returns how many of a path's values are present, and how many are missing.
+pub fn counts<R: Profiled>(profile: Profile<R>, path: Str) -> (Int, Int) {
+  field = field_at(profile, path)
+  (field.count, field.missing)
+}

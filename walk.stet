@@ -1,0 +1,70 @@
+// Goes through the parts of any type, to list its field paths and to count its values.
+
+import type_parts { Optional }
+import ./layout { Layout, part_path }
+import ./tally { Tally }
+
+// The two members have to visit a type's parts in the same order, since a value finds its column
+// by position.
+pub trait Profiled reads {
+  // Adds a column for this type at `path`, and then one for each path inside it.
+  internal describe(edit layout: Layout, path: Str)
+
+  // Counts this value in the column at `at`, and its parts in those that follow.
+  internal add_to(self, edit tally: Tally, at: Size)
+
+  else "To profile the record that holds it, skip that field, as in `Order is Profiled \{ skip link }`."
+}
+
+Int is Profiled {
+  fn describe(edit layout: Layout, path: Str) { layout.add(path, :integer) }
+  fn add_to(self, edit tally: Tally, at: Size) { tally.add_code(at, self) }
+}
+
+Text is Profiled {
+  fn describe(edit layout: Layout, path: Str) { layout.add(path, :text) }
+  fn add_to(self, edit tally: Tally, at: Size) { tally.add_text(at, self) }
+}
+
+Str is Profiled {
+  fn describe(edit layout: Layout, path: Str) { layout.add(path, :text) }
+  fn add_to(self, edit tally: Tally, at: Size) { tally.add_text(at, self) }
+}
+
+Optional<T: Profiled> is Profiled {
+  fn describe(edit layout: Layout, path: Str) { T.describe(edit layout, path) }
+
+  fn add_to(self, edit tally: Tally, at: Size) {
+    if self is some(value) { value.add_to(edit tally, at) } else { tally.add_missing(at) }
+  }
+}
+
+// A refined or distinct type, a Box or a Frozen shares the path of what it wraps.
+every wrapper of Profiled is Profiled {
+  fn describe(edit layout: Layout, path: Str) {
+    for _<F> in Self { F.describe(edit layout, path) }
+  }
+
+  fn add_to(self, edit tally: Tally, at: Size) {
+    for part in Self { self[part].add_to(edit tally, at) }
+  }
+}
+
+every record of Profiled is Profiled {
+  fn describe(edit layout: Layout, path: Str) {
+    layout.add_parent(path, :record, (edit inner) => {
+      for part<F> in Self {
+        F.describe(edit inner, part_path(path, part.name, part.index))
+      }
+    })
+  }
+
+  fn add_to(self, edit tally: Tally, at: Size) {
+    tally.add_record(at)
+    var inner: Size = at + 1
+    for part in Self {
+      self[part].add_to(edit tally, inner)
+      inner = tally.after(inner)
+    }
+  }
+}
