@@ -1,7 +1,9 @@
 // The profile of one field.
 
+import ./bitmap { Bitmap }
+import ./bounds { Bounds }
 import ./hash_key { HashKey }
-import ./hyperloglog { HyperLogLog, Precision }
+import ./hyperloglog { HyperLogLog, Precision, register_count }
 import ./quantiles { Capacity, QuantileSketch }
 import ./values { Kind, Value }
 
@@ -26,8 +28,9 @@ pub fn DistinctCount.count(self) -> Int {
 
 type Summary =
   | counts_only
-  | numbers(HyperLogLog, QuantileSketch<i128>)
-  | texts(HyperLogLog, QuantileSketch<Text>)
+  | narrow_numbers(low: i128, seen: Bitmap, quantiles: QuantileSketch<i128>)
+  | numbers(sketch: HyperLogLog, quantiles: QuantileSketch<i128>)
+  | texts(sketch: HyperLogLog, quantiles: QuantileSketch<Text>)
 
 pub type Field {
   pub readonly path: Text,
@@ -40,11 +43,17 @@ pub type Field {
   summary: Summary,
 }
 
-internal fn Field.new(take path: Text, take kind: Kind, options: Options) -> Field {
-  summary: Summary = match kind {
-    :record => :counts_only
-    :integer => :numbers(HyperLogLog(options.precision), QuantileSketch(options.quantile_capacity))
-    :text => :texts(HyperLogLog(options.precision), QuantileSketch(options.quantile_capacity))
+// `bounds` has to include every code that the field can have.
+internal fn Field.new(take path: Text, take kind: Kind, bounds: Bounds, options: Options) -> Field {
+  Options { precision, quantile_capacity } = options
+  summary: Summary = if kind is :record {
+    :counts_only
+  } else if kind is :text {
+    :texts(HyperLogLog(precision), QuantileSketch(quantile_capacity))
+  } else if bounds.size_under(register_count(precision)) is some(size) {
+    :narrow_numbers(bounds.low, Bitmap(size), QuantileSketch(quantile_capacity))
+  } else {
+    :numbers(HyperLogLog(precision), QuantileSketch(quantile_capacity))
   }
 
   Field { path, kind, summary }
@@ -54,10 +63,16 @@ internal fn Field.new(take path: Text, take kind: Kind, options: Options) -> Fie
 pub fn Field.distinct(self) -> DistinctCount? {
   match @summary {
     :counts_only => none
+    :narrow_numbers(_, seen, _) => :exact(seen.count())
     :numbers(sketch, _) | :texts(sketch, _) =>
       // An estimate can overshoot, but there can't be more distinct values than values.
       :estimate(sketch.estimate().round().to_int_clamped(0, @count))
   }
+}
+
+// Returns how many bits the field's bitmap has, or none if it has no bitmap.
+pub fn Field.bitmap_size(self) -> Size? {
+  if @summary is :narrow_numbers(_, seen, _) { seen.size } else { none }
 }
 
 // Returns the value whose rank is `fraction * count`, rounded up, give or take `rank_error`. So 0.5
@@ -68,7 +83,8 @@ pub fn Field.quantile(self, fraction: Fraction) -> Value? {
   rank = rank_of(fraction, @count)
   match @summary {
     :counts_only => none
-    :numbers(_, quantiles) => @kind.value_of_code(quantiles.at_rank(rank))
+    :narrow_numbers(_, _, quantiles) | :numbers(_, quantiles) =>
+      @kind.value_of_code(quantiles.at_rank(rank))
     :texts(_, quantiles) => :text(quantiles.at_rank(rank))
   }
 }
@@ -77,7 +93,7 @@ pub fn Field.quantile(self, fraction: Fraction) -> Value? {
 pub fn Field.rank_error(self) -> Size {
   match @summary {
     :counts_only => 0
-    :numbers(_, quantiles) => quantiles.rank_error()
+    :narrow_numbers(_, _, quantiles) | :numbers(_, quantiles) => quantiles.rank_error()
     :texts(_, quantiles) => quantiles.rank_error()
   }
 }
@@ -97,6 +113,10 @@ internal fn Field.add_record(edit self) {
 
 internal fn Field.add_code(edit self, code: i128, key: HashKey) {
   match edit @summary {
+    :narrow_numbers(low, seen, quantiles) => {
+      seen.add(Int(code - low))
+      quantiles.add(code)
+    }
     :numbers(sketch, quantiles) => {
       sketch.add(key.hash_number(code))
       quantiles.add(code)

@@ -1,7 +1,9 @@
+import ./bounds { unbounded }
+
 const key = HashKey.from_bytes([1; 16])
 
 fn field_of(numbers: [Int]) -> Field {
-  var field = Field.new("n", :integer, Options {})
+  var field = Field.new("n", :integer, unbounded, Options {})
   for number in numbers { field.add_code(number, key) }
   field
 }
@@ -28,7 +30,7 @@ test "a field of numbers has counts and quantiles" {
 }
 
 test "a field of text has quantiles in byte order" {
-  var field = Field.new("t", :text, Options {})
+  var field = Field.new("t", :text, unbounded, Options {})
   for text in ["pear", "", "fig", "fig", "Quince"] { field.add_text(text, key) }
   expect field.distinct() == :estimate(4)
   expect field.quantile(0.4) == :text("Quince")
@@ -41,13 +43,13 @@ test "an empty field has no quantiles" {
 }
 
 test "a nested record only has counts" {
-  var field = Field.new("r", :record, Options {})
+  var field = Field.new("r", :record, unbounded, Options {})
   field.add_record()
   expect field.count == 1 and field.distinct() is none and field.quantile(0.5) is none
 }
 
 test "an estimate is never more than the count" {
-  var field = Field.new("n", :integer, Options { precision: 4 })
+  var field = Field.new("n", :integer, unbounded, Options { precision: 4 })
   for number in 0..500 {
     field.add_code(number, key)
     expect field.distinct() is some(:estimate(estimate)) and 1 <= estimate <= field.count

@@ -1,9 +1,10 @@
 // Lists a type's field paths, each followed by the paths that are inside it.
 
+import ./bounds { Bounds, unbounded }
 import ./values { Kind }
 
 // `end` is the position after the last of the columns that are inside this one.
-pub data Column { path: Text, kind: Kind, end: Size }
+pub data Column { path: Text, kind: Kind, bounds: Bounds, end: Size }
 
 // The first column is for the type itself, and its path is empty.
 pub type Layout { pub readonly columns: List<Column> = [] }
@@ -11,8 +12,8 @@ pub type Layout { pub readonly columns: List<Column> = [] }
 pub fn Layout.new() -> Layout { Layout {} }
 
 // Adds a column that has nothing inside it.
-pub fn Layout.add(edit self, path: Str, take kind: Kind) {
-  @columns.push(Column { path, kind, end: @columns.size + 1 })
+pub fn Layout.add(edit self, path: Str, take kind: Kind, bounds: Bounds = unbounded) {
+  @columns.push(Column { path, kind, bounds, end: @columns.size + 1 })
 }
 
 // Adds a column, and then the ones inside it.

@@ -34,7 +34,7 @@ const columns<R: Profiled>: List<Column> = columns_of<R>()
 
 fn columns_of<R: Profiled>() -> List<Column> {
   var layout = Layout.new()
-  R.describe(edit layout, "")
+  R.describe(edit layout, "", [])
   layout.columns
 }
 

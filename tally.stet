@@ -8,7 +8,7 @@ pub type Tally { key: HashKey, pub readonly fields: List<Field>, ends: List<Size
   where ends.size == fields.size
 
 pub fn Tally.new(columns: [Column], key: HashKey, options: Options) -> Tally {
-  fields = columns.map(column => Field.new(column.path, column.kind, options))
+  fields = columns.map(column => Field.new(column.path, column.kind, column.bounds, options))
   Tally { key, fields, ends: columns.map(column => column.end) }
 }
 

@@ -2,15 +2,17 @@
 
 pub type Kind =
   | record  // A nested record only has counts, since its fields have profiles of their own.
+  | bool
   | integer
   | text
 
-pub type Value = integer(i128) | text(Text)
+pub type Value = bool(Bool) | integer(i128) | text(Text)
 
 // A field that isn't text keeps each value as a code, which is a whole number that sorts as the
 // value does. This turns one back.
 internal fn Kind.value_of_code(self, code: i128) -> Value {
   match self {
+    :bool => :bool(code == 1)
     :integer => :integer(code)
     :record | :text => panic("this kind of field has no codes")
   }

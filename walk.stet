@@ -1,14 +1,18 @@
 // Goes through the parts of any type, to list its field paths and to count its values.
 
-import type_parts { Optional }
+part scalars
+
+import type_parts { Optional, Range }
+import ./bounds { Bounds, ranges_on }
 import ./layout { Layout, part_path }
 import ./tally { Tally }
 
 // The two members have to visit a type's parts in the same order, since a value finds its column
 // by position.
 pub trait Profiled reads {
-  // Adds a column for this type at `path`, and then one for each path inside it.
-  internal describe(edit layout: Layout, path: Str)
+  // Adds a column for this type at `path`, and then one for each path inside it. `ranges` are
+  // those that the types around it declare for it.
+  internal describe(edit layout: Layout, path: Str, ranges: [Range])
 
   // Counts this value in the column at `at`, and its parts in those that follow.
   internal add_to(self, edit tally: Tally, at: Size)
@@ -16,23 +20,10 @@ pub trait Profiled reads {
   else "To profile the record that holds it, skip that field, as in `Order is Profiled \{ skip link }`."
 }
 
-Int is Profiled {
-  fn describe(edit layout: Layout, path: Str) { layout.add(path, :integer) }
-  fn add_to(self, edit tally: Tally, at: Size) { tally.add_code(at, self) }
-}
-
-Text is Profiled {
-  fn describe(edit layout: Layout, path: Str) { layout.add(path, :text) }
-  fn add_to(self, edit tally: Tally, at: Size) { tally.add_text(at, self) }
-}
-
-Str is Profiled {
-  fn describe(edit layout: Layout, path: Str) { layout.add(path, :text) }
-  fn add_to(self, edit tally: Tally, at: Size) { tally.add_text(at, self) }
-}
-
 Optional<T: Profiled> is Profiled {
-  fn describe(edit layout: Layout, path: Str) { T.describe(edit layout, path) }
+  fn describe(edit layout: Layout, path: Str, ranges: [Range]) {
+    T.describe(edit layout, path, ranges)
+  }
 
   fn add_to(self, edit tally: Tally, at: Size) {
     if self is some(value) { value.add_to(edit tally, at) } else { tally.add_missing(at) }
@@ -41,8 +32,10 @@ Optional<T: Profiled> is Profiled {
 
 // A refined or distinct type, a Box or a Frozen shares the path of what it wraps.
 every wrapper of Profiled is Profiled {
-  fn describe(edit layout: Layout, path: Str) {
-    for _<F> in Self { F.describe(edit layout, path) }
+  fn describe(edit layout: Layout, path: Str, ranges: [Range]) {
+    for _<F> in Self {
+      F.describe(edit layout, path, ranges_on("", Self.facts.rules) + ranges)
+    }
   }
 
   fn add_to(self, edit tally: Tally, at: Size) {
@@ -51,10 +44,11 @@ every wrapper of Profiled is Profiled {
 }
 
 every record of Profiled is Profiled {
-  fn describe(edit layout: Layout, path: Str) {
+  fn describe(edit layout: Layout, path: Str, _: [Range]) {
     layout.add_parent(path, :record, (edit inner) => {
       for part<F> in Self {
-        F.describe(edit inner, part_path(path, part.name, part.index))
+        ranges = ranges_on(part.name, Self.facts.rules)
+        F.describe(edit inner, part_path(path, part.name, part.index), ranges)
       }
     })
   }

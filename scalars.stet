@@ -1,0 +1,97 @@
+// How each type that holds a single value is profiled.
+
+part of walk
+
+fn describe_integer(edit layout: Layout, path: Str, ranges: [Range], low: i128, high: i128) {
+  layout.add(path, :integer, Bounds { low, high }.within(ranges, :number))
+}
+
+Int is Profiled {
+  fn describe(edit layout: Layout, path: Str, ranges: [Range]) {
+    describe_integer(edit layout, path, ranges, Int.min_value(), Int.max_value())
+  }
+
+  fn add_to(self, edit tally: Tally, at: Size) { tally.add_code(at, self) }
+}
+
+i8 is Profiled {
+  fn describe(edit layout: Layout, path: Str, ranges: [Range]) {
+    describe_integer(edit layout, path, ranges, i8.min_value(), i8.max_value())
+  }
+
+  fn add_to(self, edit tally: Tally, at: Size) { tally.add_code(at, self) }
+}
+
+i16 is Profiled {
+  fn describe(edit layout: Layout, path: Str, ranges: [Range]) {
+    describe_integer(edit layout, path, ranges, i16.min_value(), i16.max_value())
+  }
+
+  fn add_to(self, edit tally: Tally, at: Size) { tally.add_code(at, self) }
+}
+
+i32 is Profiled {
+  fn describe(edit layout: Layout, path: Str, ranges: [Range]) {
+    describe_integer(edit layout, path, ranges, i32.min_value(), i32.max_value())
+  }
+
+  fn add_to(self, edit tally: Tally, at: Size) { tally.add_code(at, self) }
+}
+
+i128 is Profiled {
+  fn describe(edit layout: Layout, path: Str, ranges: [Range]) {
+    describe_integer(edit layout, path, ranges, i128.min_value(), i128.max_value())
+  }
+
+  fn add_to(self, edit tally: Tally, at: Size) { tally.add_code(at, self) }
+}
+
+u8 is Profiled {
+  fn describe(edit layout: Layout, path: Str, ranges: [Range]) {
+    describe_integer(edit layout, path, ranges, u8.min_value(), u8.max_value())
+  }
+
+  fn add_to(self, edit tally: Tally, at: Size) { tally.add_code(at, self) }
+}
+
+u16 is Profiled {
+  fn describe(edit layout: Layout, path: Str, ranges: [Range]) {
+    describe_integer(edit layout, path, ranges, u16.min_value(), u16.max_value())
+  }
+
+  fn add_to(self, edit tally: Tally, at: Size) { tally.add_code(at, self) }
+}
+
+u32 is Profiled {
+  fn describe(edit layout: Layout, path: Str, ranges: [Range]) {
+    describe_integer(edit layout, path, ranges, u32.min_value(), u32.max_value())
+  }
+
+  fn add_to(self, edit tally: Tally, at: Size) { tally.add_code(at, self) }
+}
+
+u64 is Profiled {
+  fn describe(edit layout: Layout, path: Str, ranges: [Range]) {
+    describe_integer(edit layout, path, ranges, u64.min_value(), u64.max_value())
+  }
+
+  fn add_to(self, edit tally: Tally, at: Size) { tally.add_code(at, self) }
+}
+
+Bool is Profiled {
+  fn describe(edit layout: Layout, path: Str, _: [Range]) {
+    layout.add(path, :bool, Bounds { low: 0, high: 1 })
+  }
+
+  fn add_to(self, edit tally: Tally, at: Size) { tally.add_code(at, Int(self)) }
+}
+
+Text is Profiled {
+  fn describe(edit layout: Layout, path: Str, _: [Range]) { layout.add(path, :text) }
+  fn add_to(self, edit tally: Tally, at: Size) { tally.add_text(at, self) }
+}
+
+Str is Profiled {
+  fn describe(edit layout: Layout, path: Str, _: [Range]) { layout.add(path, :text) }
+  fn add_to(self, edit tally: Tally, at: Size) { tally.add_text(at, self) }
+}
