@@ -17,9 +17,15 @@ pub fn Layout.add(edit self, path: Str, take kind: Kind, bounds: Bounds = unboun
 }
 
 // Adds a column, and then the ones inside it.
-pub fn Layout.add_parent(edit self, path: Str, take kind: Kind, add_inner: fn(edit Layout)) {
+pub fn Layout.add_parent(
+  edit self,
+  path: Str,
+  take kind: Kind,
+  bounds: Bounds,
+  add_inner: fn(edit Layout),
+) {
   at = @columns.size
-  @add(path, kind)
+  @add(path, kind, bounds)
   add_inner(edit self)
   @columns[at].end = @columns.size
 }

@@ -21,7 +21,11 @@ pub fn Tally.add_code(edit self, at: Size, code: i128) { @fields[at].add_code(co
 
 pub fn Tally.add_text(edit self, at: Size, text: Str) { @fields[at].add_text(text, @key) }
 
-// When a record is missing, so is each of its fields.
+// When a record is missing, so is each of its fields. A missing list has no items to be missing.
 pub fn Tally.add_missing(edit self, at: Size) {
-  for inner in at..@ends[at] { @fields[inner].add_missing() }
+  var inner = at
+  while inner < @ends[at] {
+    @fields[inner].add_missing()
+    inner = if @fields[inner].kind is :record { inner + 1 } else { @ends[inner] }
+  }
 }

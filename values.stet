@@ -1,7 +1,8 @@
 // What kinds of field there are, and the values that their quantiles have.
 
 pub type Kind =
-  | record  // A nested record only has counts, since its fields have profiles of their own.
+  | record      // A nested record only has counts, since its fields have profiles of their own.
+  | collection  // Its values are the collection's sizes.
   | bool
   | integer
   | text
@@ -13,7 +14,7 @@ pub type Value = bool(Bool) | integer(i128) | text(Text)
 internal fn Kind.value_of_code(self, code: i128) -> Value {
   match self {
     :bool => :bool(code == 1)
-    :integer => :integer(code)
+    :collection | :integer => :integer(code)
     :record | :text => panic("this kind of field has no codes")
   }
 }

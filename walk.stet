@@ -1,9 +1,9 @@
 // Goes through the parts of any type, to list its field paths and to count its values.
 
-part scalars
+part collections, scalars
 
-import type_parts { Optional, Range }
-import ./bounds { Bounds, ranges_on }
+import type_parts { Array, Optional, Range, Slice }
+import ./bounds { Bounds, ranges_on, unbounded }
 import ./layout { Layout, part_path }
 import ./tally { Tally }
 
@@ -45,7 +45,7 @@ every wrapper of Profiled is Profiled {
 
 every record of Profiled is Profiled {
   fn describe(edit layout: Layout, path: Str, _: [Range]) {
-    layout.add_parent(path, :record, (edit inner) => {
+    layout.add_parent(path, :record, unbounded, (edit inner) => {
       for part<F> in Self {
         ranges = ranges_on(part.name, Self.facts.rules)
         F.describe(edit inner, part_path(path, part.name, part.index), ranges)

@@ -1,0 +1,85 @@
+// How each collection is profiled. Its own path has its sizes, and the paths inside have its items.
+
+part of walk
+
+fn describe_items<T: Profiled>(edit layout: Layout, path: Str, sizes: Bounds) {
+  layout.add_parent(
+    path,
+    :collection,
+    sizes,
+    (edit inner) => T.describe(edit inner, "{path}[]", []),
+  )
+}
+
+fn declared_sizes(ranges: [Range]) -> Bounds {
+  Bounds { low: 0, high: Int.max_value() }.within(ranges, :items)
+}
+
+fn add_items<T: Profiled>(items: [T], edit tally: Tally, at: Size) {
+  tally.add_code(at, items.size)
+  for item in items { item.add_to(edit tally, at + 1) }
+}
+
+List<T: Profiled> is Profiled {
+  fn describe(edit layout: Layout, path: Str, ranges: [Range]) {
+    describe_items<T>(edit layout, path, declared_sizes(ranges))
+  }
+
+  fn add_to(self, edit tally: Tally, at: Size) { add_items(self, edit tally, at) }
+}
+
+Slice<T: Profiled> is Profiled {
+  fn describe(edit layout: Layout, path: Str, ranges: [Range]) {
+    describe_items<T>(edit layout, path, declared_sizes(ranges))
+  }
+
+  fn add_to(self, edit tally: Tally, at: Size) { add_items(self, edit tally, at) }
+}
+
+Array<T: Profiled, n> is Profiled {
+  fn describe(edit layout: Layout, path: Str, _: [Range]) {
+    describe_items<T>(edit layout, path, Bounds { low: n, high: n })
+  }
+
+  fn add_to(self, edit tally: Tally, at: Size) { add_items(self, edit tally, at) }
+}
+
+Deque<T: Profiled> is Profiled {
+  fn describe(edit layout: Layout, path: Str, ranges: [Range]) {
+    describe_items<T>(edit layout, path, declared_sizes(ranges))
+  }
+
+  fn add_to(self, edit tally: Tally, at: Size) {
+    tally.add_code(at, @size)
+    for item in self { item.add_to(edit tally, at + 1) }
+  }
+}
+
+Set<T: Profiled + Key> is Profiled {
+  fn describe(edit layout: Layout, path: Str, ranges: [Range]) {
+    describe_items<T>(edit layout, path, declared_sizes(ranges))
+  }
+
+  fn add_to(self, edit tally: Tally, at: Size) {
+    tally.add_code(at, @size)
+    for item in self { item.add_to(edit tally, at + 1) }
+  }
+}
+
+Map<K: Profiled + Key, V: Profiled> is Profiled {
+  fn describe(edit layout: Layout, path: Str, ranges: [Range]) {
+    layout.add_parent(path, :collection, declared_sizes(ranges), (edit inner) => {
+      K.describe(edit inner, "{path}[key]", [])
+      V.describe(edit inner, "{path}[value]", [])
+    })
+  }
+
+  fn add_to(self, edit tally: Tally, at: Size) {
+    tally.add_code(at, @size)
+    values_at = tally.after(at + 1)
+    for key, value in self {
+      key.add_to(edit tally, at + 1)
+      value.add_to(edit tally, values_at)
+    }
+  }
+}

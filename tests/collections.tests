@@ -1,0 +1,87 @@
+import profiles
+import ./helpers { counts, field_at, key, paths }
+
+data Line { sku: Text, units: Int? }
+data Basket { lines: List<Line>, note: Text }
+data Visit { basket: Basket?, seconds: Int }
+
+data Others {
+  grid: List<List<u8>>,
+  slice: [Int],
+  corner: [Int; 2],
+  queue: Deque<Int>,
+  tags: Set<Text> where it.size <= 5,
+  stock: Map<(Int, Int), Text?>,
+}
+
+expect paths<Basket>() == ["lines", "lines[]", "lines[].sku", "lines[].units", "note"]
+
+expect paths<Others>() == [
+  "grid", "grid[]", "grid[][]", "slice", "slice[]", "corner", "corner[]", "queue", "queue[]",
+  "tags", "tags[]", "stock", "stock[key]", "stock[key].0", "stock[key].1", "stock[value]",
+]
+
+const visits = [
+  Visit {
+    basket: Basket {
+      lines: [
+        Line { sku: "tea", units: 2 },
+        Line { sku: "jam", units: none },
+        Line { sku: "tea", units: 5 },
+      ],
+      note: "",
+    },
+    seconds: 60,
+  },
+  Visit { basket: Basket { lines: [], note: "gift" }, seconds: 5 },
+  Visit { basket: none, seconds: 1 },
+]
+
+test "a list's own path has its sizes, and each item is counted" {
+  profile = profiles.of(visits, key)
+  expect field_at(profile, "basket.lines").quantile(0) == :integer(0)
+  expect field_at(profile, "basket.lines").quantile(1) == :integer(3)
+  expect field_at(profile, "basket.lines[].sku").distinct() == :estimate(2)
+  expect counts(profile, "basket.lines[].units") == (2, 1)
+}
+
+test "a missing list has no missing items" {
+  profile = profiles.of(visits, key)
+  expect counts(profile, "basket.lines") == (2, 1)
+  expect counts(profile, "basket.lines[].sku") == (3, 0)
+  expect counts(profile, "basket.note") == (2, 1)
+  expect counts(profile, "seconds") == (3, 0)
+}
+
+test "every kind of collection is gone through" {
+  var queue = Deque<Int>()
+  queue.push_back(9)
+  others = Others {
+    grid: [[1, 2], [], [2]],
+    slice: [4, 5, 6],
+    corner: [7, 8],
+    queue,
+    tags: Set<Text>.of(["a", "b"]),
+    stock: Map<(Int, Int), Text?>.of_pairs([((1, 2), "tea"), ((3, 4), none)]),
+  }
+
+  profile = profiles.of([others], key)
+  expect profile.fields().map(field => field.count)
+    == [1, 3, 3, 1, 3, 1, 2, 1, 1, 1, 2, 1, 2, 2, 2, 1]
+  expect field_at(profile, "grid[][]").distinct() == :exact(2)
+  expect field_at(profile, "queue[]").quantile(1) == :integer(9)
+  expect field_at(profile, "stock[key].1").quantile(1) == :integer(4)
+  expect counts(profile, "stock[value]") == (1, 1)
+}
+
+data Digits { digits: List<Int> where 1 <= it.size <= 3 }
+
+test "a range of sizes is for the collection, and not for its items" {
+  profile = profiles.of([Digits { digits: [100, -100] }], key)
+  expect field_at(profile, "digits").bitmap_size() == 3
+  expect field_at(profile, "digits[]").bitmap_size() is none
+
+  others = profiles.Profile<Others>.new(key)
+  expect field_at(others, "tags").bitmap_size() == 6
+  expect field_at(others, "corner").bitmap_size() == 1
+}
