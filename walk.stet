@@ -43,6 +43,48 @@ every wrapper of Profiled is Profiled {
   }
 }
 
+// A variant's own path has its cases. What a case holds is only counted when that case is chosen.
+every variant of Profiled is Profiled {
+  fn describe(edit layout: Layout, path: Str, _: [Range]) {
+    var names = List<Text>()
+    for case in Self { names.push(case.name) }
+
+    bounds = Bounds { low: 0, high: names.size - 1 }
+    layout.add_parent(path, :variant(names), bounds, (edit inner) => {
+      for case in Self {
+        case_path = part_path(path, case.name, case.index)
+        for part<F> in case {
+          is_whole_case = case.size == 1 and part.name.is_empty()
+          inner_path = if is_whole_case {
+            case_path
+          } else {
+            part_path(case_path, part.name, part.index)
+          }
+
+          F.describe(edit inner, inner_path, [])
+        }
+      }
+    })
+  }
+
+  fn add_to(self, edit tally: Tally, at: Size) {
+    var inner: Size = at + 1
+    for case in Self {
+      if self is case(values) {
+        tally.add_code(at, case.index)
+        for part in case {
+          values[part].add_to(edit tally, inner)
+          inner = tally.after(inner)
+        }
+
+        return
+      }
+
+      for _ in case { inner = tally.after(inner) }
+    }
+  }
+}
+
 every record of Profiled is Profiled {
   fn describe(edit layout: Layout, path: Str, _: [Range]) {
     layout.add_parent(path, :record, unbounded, (edit inner) => {
