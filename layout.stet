@@ -17,13 +17,13 @@ pub fn Layout.add(edit self, path: Str, take kind: Kind, bounds: Bounds = unboun
 }
 
 // Adds a column, and then the ones inside it.
-pub fn Layout.add_parent(
+pub fn Layout.add_parent<E>(
   edit self,
   path: Str,
   take kind: Kind,
   bounds: Bounds,
-  add_inner: fn(edit Layout),
-) {
+  add_inner: fn(edit Layout) fails E,
+) fails E {
   at = @columns.size
   @add(path, kind, bounds)
   add_inner(edit self)

@@ -2,7 +2,7 @@
 
 part collections, scalars
 
-import type_parts { Array, Optional, Range, Slice }
+import type_parts { Array, Optional, Range, Refused, Slice }
 import ./bounds { Bounds, ranges_on, unbounded }
 import ./layout { Layout, part_path }
 import ./tally { Tally }
@@ -12,12 +12,12 @@ import ./tally { Tally }
 pub trait Profiled reads {
   // Adds a column for this type at `path`, and then one for each path inside it. `ranges` are
   // those that the types around it declare for it.
-  internal describe(edit layout: Layout, path: Str, ranges: [Range])
+  internal describe(edit layout: Layout, path: Str, ranges: [Range]) fails Refused
 
   // Counts this value in the column at `at`, and its parts in those that follow.
   internal add_to(self, edit tally: Tally, at: Size)
 
-  else "To profile the record that holds it, skip that field, as in `Order is Profiled \{ skip link }`."
+  else "To profile the record that holds it, skip that field, as in `Order is Profiled \{ may read; skip link }`."
 }
 
 Optional<T: Profiled> is Profiled {
@@ -46,6 +46,8 @@ every wrapper of Profiled is Profiled {
 // A variant's own path has its cases. What a case holds is only counted when that case is chosen.
 every variant of Profiled is Profiled {
   fn describe(edit layout: Layout, path: Str, _: [Range]) {
+    if Self.facts.nests { fail endless_paths(Self.facts.name) }
+
     var names = List<Text>()
     for case in Self { names.push(case.name) }
 
@@ -87,6 +89,8 @@ every variant of Profiled is Profiled {
 
 every record of Profiled is Profiled {
   fn describe(edit layout: Layout, path: Str, _: [Range]) {
+    if Self.facts.nests { fail endless_paths(Self.facts.name) }
+
     layout.add_parent(path, :record, unbounded, (edit inner) => {
       for part<F> in Self {
         ranges = ranges_on(part.name, Self.facts.rules)
@@ -102,5 +106,12 @@ every record of Profiled is Profiled {
       self[part].add_to(edit tally, inner)
       inner = tally.after(inner)
     }
+  }
+}
+
+fn endless_paths(type_name: Str) -> Refused {
+  Refused {
+    message: "{type_name} contains itself, so its field paths never end. To profile the rest, skip "
+      + "the field that leads back to it, as in `Comment is Profiled \{ may read; skip replies }`.",
   }
 }

@@ -58,3 +58,12 @@ test "a profile outlives the text that its records borrowed" {
 
   expect field_at(profile, "word").quantile(0.5) == :text("word 1")
 }
+
+data Comment { text: Text, replies: List<Comment> = [] }
+
+Comment is Profiled {
+  may read
+  skip replies
+}
+
+expect paths<Comment>() == ["text"]

@@ -1,0 +1,27 @@
+#!/bin/sh
+# Checks that a program which misuses the package doesn't build, and is told why.
+set -e
+mkdir -p tmp
+
+# Takes the words that the error has to have, and reads the program from standard input.
+expect_refusal() {
+  { echo 'import profiles { Profile }'; cat; } > tmp/misuse.stet
+  if stet build tmp/misuse.stet --dev -o tmp/misuse > tmp/misuse.log 2>&1; then
+    echo "expected a refusal that says: $1"
+    exit 1
+  fi
+
+  grep -qF "$1" tmp/misuse.log || { cat tmp/misuse.log; exit 1; }
+}
+
+expect_refusal 'Comment contains itself' <<'END'
+data Comment { text: Text, replies: List<Comment> }
+data Post { title: Text, comments: List<Comment> }
+fn main() { Console.print("{Profile<Post>.new(profiles.new_key()).count()}") }
+END
+
+expect_refusal 'Filter contains itself' <<'END'
+type Filter = word(Text) | either(Filter, Filter)
+data Search { filter: Filter }
+fn main() { Console.print("{Profile<Search>.new(profiles.new_key()).count()}") }
+END
