@@ -3,7 +3,7 @@
 part of walk
 
 fn describe_integer(edit layout: Layout, path: Str, ranges: [Range], low: i128, high: i128) {
-  layout.add(path, :integer, Bounds { low, high }.within(ranges, :number))
+  layout.add(path, :integer, Bounds { low, high }.within(ranges, :whole_numbers))
 }
 
 Int is Profiled {
@@ -84,6 +84,42 @@ Bool is Profiled {
   }
 
   fn add_to(self, edit tally: Tally, at: Size) { tally.add_code(at, Int(self)) }
+}
+
+// NaN has no rank, and feeds use it for a missing number.
+fn add_float(number: F64, edit tally: Tally, at: Size) {
+  if number.is_nan() { tally.add_missing(at) } else { tally.add_code(at, float_code(number)) }
+}
+
+F64 is Profiled {
+  fn describe(edit layout: Layout, path: Str, _: [Range]) { layout.add(path, :float) }
+  fn add_to(self, edit tally: Tally, at: Size) { add_float(self, edit tally, at) }
+}
+
+F32 is Profiled {
+  fn describe(edit layout: Layout, path: Str, _: [Range]) { layout.add(path, :float) }
+  fn add_to(self, edit tally: Tally, at: Size) { add_float(self, edit tally, at) }
+}
+
+every Decimal is Profiled {
+  fn describe(edit layout: Layout, path: Str, ranges: [Range]) {
+    layout.add(path, :decimal(Self.places), unbounded.within(ranges, :decimal_places(Self.places)))
+  }
+
+  fn add_to(self, edit tally: Tally, at: Size) { tally.add_code(at, @units) }
+}
+
+Duration is Profiled {
+  fn describe(edit layout: Layout, path: Str, ranges: [Range]) {
+    layout.add(path, :duration, unbounded.within(ranges, :microseconds))
+  }
+
+  fn add_to(self, edit tally: Tally, at: Size) { tally.add_code(at, @micros()) }
+}
+
+Moment is Profiled {
+  fn describe(edit layout: Layout, path: Str, _: [Range]) { layout.add(path, :moment) }
+  fn add_to(self, edit tally: Tally, at: Size) { tally.add_code(at, @micros()) }
 }
 
 Text is Profiled {

@@ -6,6 +6,7 @@ import type_parts { Array, Optional, Range, Refused, Slice }
 import ./bounds { Bounds, ranges_on, unbounded }
 import ./layout { Layout, part_path }
 import ./tally { Tally }
+import ./values { float_code }
 
 // The two members have to visit a type's parts in the same order, since a value finds its column
 // by position.
