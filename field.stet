@@ -48,7 +48,7 @@ internal fn Field.new(take path: Text, take kind: Kind, bounds: Bounds, options:
   Options { precision, quantile_capacity } = options
   summary: Summary = if kind is :record {
     :counts_only
-  } else if kind is :text {
+  } else if kind is :text | :number_as_text {
     :texts(HyperLogLog(precision), QuantileSketch(quantile_capacity))
   } else if bounds.size_under(register_count(precision)) is some(size) {
     :narrow_numbers(bounds.low, Bitmap(size), QuantileSketch(quantile_capacity))
@@ -85,7 +85,7 @@ pub fn Field.quantile(self, fraction: Fraction) -> Value? {
     :counts_only => none
     :narrow_numbers(_, _, quantiles) | :numbers(_, quantiles) =>
       @kind.value_of_code(quantiles.at_rank(rank))
-    :texts(_, quantiles) => :text(quantiles.at_rank(rank))
+    :texts(_, quantiles) => @kind.value_of_text(quantiles.at_rank(rank))
   }
 }
 

@@ -131,3 +131,13 @@ Str is Profiled {
   fn describe(edit layout: Layout, path: Str, _: [Range]) { layout.add(path, :text) }
   fn add_to(self, edit tally: Tally, at: Size) { tally.add_text(at, self) }
 }
+
+Char is Profiled {
+  fn describe(edit layout: Layout, path: Str, _: [Range]) { layout.add(path, :text) }
+  fn add_to(self, edit tally: Tally, at: Size) { tally.add_text(at, "{self}") }
+}
+
+every Index is Profiled {
+  fn describe(edit layout: Layout, path: Str, _: [Range]) { layout.add(path, :integer) }
+  fn add_to(self, edit tally: Tally, at: Size) { tally.add_code(at, Int(self)) }
+}

@@ -11,6 +11,7 @@ pub type Kind =
   | duration
   | moment
   | text
+  | number_as_text  // Such as a big.Integer. Its values are texts, in numeric order.
 
 pub type Value =
   | case(Text)
@@ -33,7 +34,7 @@ internal fn Kind.value_of_code(self, code: i128) -> Value {
     :decimal(places) => :decimal(Int(code), places)
     :duration => :duration(Duration.checked_from_micros(Int(code)) else panic("it was a Duration"))
     :moment => :moment(Moment.checked_from_micros(Int(code)) else panic("it was a Moment"))
-    :record | :text => panic("this kind of field has no codes")
+    :record | :text | :number_as_text => panic("this kind of field has no codes")
   }
 }
 
@@ -42,4 +43,25 @@ pub fn float_code(number: F64) -> i128 {
   require not number.is_nan()
 
   (if number == 0.0 { 0.0 } else { number }).ordered_bits()
+}
+
+// Puts a prefix on a number's text, so that such texts sort as their numbers do. The prefix has the
+// count of whole digits and then the digits, and for a negative number each digit is taken from 9.
+pub fn sortable_number(text: Str) -> Text {
+  magnitude = text.trim_prefix("-").replace(" ", "")
+  digits = "{magnitude.cut('.').0.size.zero_pad(17)}{magnitude}"
+  if not text.starts_with("-") { return "{digits} {text}" }
+
+  var reversed = ""
+  for c in digits.chars {
+    if c.to_digit(10) is some(digit) { reversed.add_int(9 - digit) } else { reversed.push_char(c) }
+  }
+
+  // The ~ sorts after any digit, which puts -1.5 after -1.55.
+  "-{reversed}~ {text}"
+}
+
+internal fn Kind.value_of_text(self, text: Str) -> Value {
+  if self is not :number_as_text { return :text(text) }
+  :text(text.cut(' ').1 else panic("sortable_number adds a space"))
 }

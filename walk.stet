@@ -1,12 +1,14 @@
 // Goes through the parts of any type, to list its field paths and to count its values.
 
-part collections, scalars
+part collections, scalars, opaque
 
-import type_parts { Array, Optional, Range, Refused, Slice }
+import big
+import time
+import type_parts { Array, Optional, Range, Read, Refused, Slice }
 import ./bounds { Bounds, ranges_on, unbounded }
 import ./layout { Layout, part_path }
 import ./tally { Tally }
-import ./values { float_code }
+import ./values { float_code, sortable_number }
 
 // The two members have to visit a type's parts in the same order, since a value finds its column
 // by position.
@@ -31,6 +33,14 @@ Optional<T: Profiled> is Profiled {
   }
 }
 
+Read<T: Profiled> is Profiled {
+  fn describe(edit layout: Layout, path: Str, ranges: [Range]) {
+    T.describe(edit layout, path, ranges)
+  }
+
+  fn add_to(self, edit tally: Tally, at: Size) { T.add_to(self, edit tally, at) }
+}
+
 // A refined or distinct type, a Box or a Frozen shares the path of what it wraps.
 every wrapper of Profiled is Profiled {
   fn describe(edit layout: Layout, path: Str, ranges: [Range]) {
@@ -42,6 +52,16 @@ every wrapper of Profiled is Profiled {
   fn add_to(self, edit tally: Tally, at: Size) {
     for part in Self { self[part].add_to(edit tally, at) }
   }
+}
+
+// A date, a UUID or an address has public parts, but is one value. The first block that fits a type
+// answers for it, so this has to come before those for variants and records.
+every FromText + StandIn is Profiled {
+  fn describe(edit layout: Layout, path: Str, _: [Range]) {
+    describe_printed<Self>(edit layout, path)
+  }
+
+  fn add_to(self, edit tally: Tally, at: Size) { add_printed(self, edit tally, at) }
 }
 
 // A variant's own path has its cases. What a case holds is only counted when that case is chosen.

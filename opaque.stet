@@ -1,0 +1,51 @@
+// How the types are profiled whose fields aren't their value, such as a date or a sorted map. They
+// go by the text or the stand-in that a format would write.
+
+part of walk
+
+fn describe_printed<T: FromText>(edit layout: Layout, path: Str) {
+  layout.add(path, if T.is_number { :number_as_text } else { :text })
+}
+
+fn add_printed<T: FromText>(value: T, edit tally: Tally, at: Size) {
+  text = "{value}"
+  tally.add_text(at, if T.is_number { sortable_number(text) } else { text })
+}
+
+big.Integer is Profiled {
+  fn describe(edit layout: Layout, path: Str, _: [Range]) { layout.add(path, :number_as_text) }
+  fn add_to(self, edit tally: Tally, at: Size) { add_printed(self, edit tally, at) }
+}
+
+big.Nat is Profiled {
+  fn describe(edit layout: Layout, path: Str, _: [Range]) { layout.add(path, :number_as_text) }
+  fn add_to(self, edit tally: Tally, at: Size) { add_printed(self, edit tally, at) }
+}
+
+// A Timestamp's own text drops a fraction of zero, and so sorts after the rest of its second.
+time.Timestamp is Profiled {
+  fn describe(edit layout: Layout, path: Str, _: [Range]) { layout.add(path, :text) }
+  fn add_to(self, edit tally: Tally, at: Size) { tally.add_text(at, @format_fixed(9)) }
+}
+
+// A NanoDuration's text has units, and "9ns" would sort after "1s".
+time.NanoDuration is Profiled {
+  fn describe(edit layout: Layout, path: Str, _: [Range]) { layout.add(path, :integer) }
+  fn add_to(self, edit tally: Tally, at: Size) { tally.add_code(at, @ns) }
+}
+
+every FromText is Profiled {
+  fn describe(edit layout: Layout, path: Str, _: [Range]) {
+    describe_printed<Self>(edit layout, path)
+  }
+
+  fn add_to(self, edit tally: Tally, at: Size) { add_printed(self, edit tally, at) }
+}
+
+every StandIn of Profiled is Profiled {
+  fn describe(edit layout: Layout, path: Str, _: [Range]) {
+    Self.As.describe(edit layout, path, [])
+  }
+
+  fn add_to(self, edit tally: Tally, at: Size) { @stand_in().add_to(edit tally, at) }
+}

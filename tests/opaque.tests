@@ -1,0 +1,78 @@
+import addr { Addr }
+import big
+import profiles { Profiled, Value }
+import sorted { SortedMap }
+import time { Date, NanoDuration, Timestamp, YearMonth }
+import uuid { Uuid }
+import ./helpers { field_at, key, paths }
+
+data Row<T> { value: T }
+
+fn median<T: Profiled + Copy>(values: [T]) -> Value? {
+  field_at(profiles.of(values.map(value => Row { value }), key), "value").quantile(0.5)
+}
+
+data Standard { day: Date, id: Uuid, month: YearMonth, stock: SortedMap<Text, Int> }
+
+expect paths<Standard>()
+  == ["day", "id", "month", "month.year", "month.month", "stock", "stock[key]", "stock[value]"]
+
+data Network { address: Addr, packets: big.Nat }
+
+expect paths<Network>() == ["address", "packets"]
+
+// Being readable from text doesn't cost a user's record its field paths.
+data Point { x: Int, y: Int }
+
+Point is Shown, FromText {
+  fn text(self) -> Text { "{@x},{@y}" }
+
+  fn read(text: Str) -> Point? {
+    (x, y) = text.cut(',')
+    Point { x: try x.to_int(), y: try (try y).to_int() }
+  }
+}
+
+expect paths<Point>() == ["x", "y"]
+
+// With a field that's private, it's profiled as its text.
+type Code { letters: Text }
+
+Code is Shown, FromText {
+  fn text(self) -> Text { @letters }
+  fn read(text: Str) -> Code? { Code { letters: text } }
+}
+
+expect median([Code { letters: "AB" }]) == :text("AB")
+
+test "dates and times sort by time" {
+  dates = [(2027, 10), (999, 1), (2027, 9)].map(((year, month)) => Date { year, month, day: 1 })
+  expect median(dates) == :text("2027-09-01")
+  expect median([0, 1, 2].map(nanos => Timestamp.from_nanos(nanos)))
+    == :text("1970-01-01T00:00:00.000000001Z")
+  expect median([9, 20, 1_000_000_000].map(ns => NanoDuration { ns })) == :integer(20)
+}
+
+test "big integers sort as numbers" {
+  expect median([100, -5, 9, 20, -70].map(number => big.Integer.from_int(number))) == :text("9")
+}
+
+expect median(['é', 'a', 'z']) == :text("z")
+
+test "a type that hides its fields goes by its stand-in" {
+  var stock = SortedMap<Text, Int>.new()
+  _ = stock.put("tea", 4)
+  expect field_at(profiles.of([Row { value: stock }], key), "value[value]").quantile(1)
+    == :integer(4)
+}
+
+type Hall { seats: List<Text> }
+type Seat = index of Hall.seats
+data Linked { seat: Seat, inner: read Row<Int> }
+
+test "an index is a number, and a borrow is what it refers to" {
+  row = Row { value: 7 }
+  profile = profiles.of([Linked { seat: Seat(3), inner: row }], key)
+  expect field_at(profile, "seat").quantile(1) == :integer(3)
+  expect field_at(profile, "inner.value").quantile(1) == :integer(7)
+}

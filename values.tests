@@ -1,0 +1,16 @@
+type Amount = Decimal(3)
+
+test "numbers' texts sort as the numbers do" (a: Amount, b: Amount) {
+  first = sortable_number(a.text().without_trailing_zeros())
+  second = sortable_number(b.text().without_trailing_zeros())
+  expect (first < second) == (a < b)
+}
+
+test "a sortable number gives back its text" (text: Text) {
+  expect Kind.number_as_text.value_of_text(sortable_number(text)) == :text(text)
+}
+
+test "floats' codes sort as the floats do" (a: F64, b: F64) {
+  if a.is_nan() or b.is_nan() { return }
+  expect (float_code(a) < float_code(b)) == (a < b)
+}
