@@ -133,3 +133,30 @@ internal fn Field.add_text(edit self, text: Str, key: HashKey) {
   quantiles.add(text)
   @count += 1
 }
+
+// `other` has to be for the same column, with the same key and options.
+internal fn Field.merge(edit self, other: Field) {
+  match edit @summary {
+    :counts_only => {}
+    :narrow_numbers(_, seen, quantiles) => {
+      :narrow_numbers(_, more_seen, more_quantiles) = other.summary else panic(unlike_fields)
+      seen.merge(more_seen)
+      quantiles.merge(more_quantiles)
+    }
+    :numbers(sketch, quantiles) => {
+      :numbers(more_sketch, more_quantiles) = other.summary else panic(unlike_fields)
+      sketch.merge(more_sketch)
+      quantiles.merge(more_quantiles)
+    }
+    :texts(sketch, quantiles) => {
+      :texts(more_sketch, more_quantiles) = other.summary else panic(unlike_fields)
+      sketch.merge(more_sketch)
+      quantiles.merge(more_quantiles)
+    }
+  }
+
+  @count += other.count
+  @missing += other.missing
+}
+
+const unlike_fields = "one column with the same options has one kind of summary"

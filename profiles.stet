@@ -19,6 +19,7 @@ pub type Field = field.Field
 pub type Fraction = field.Fraction
 pub type HashKey = hash_key.HashKey
 pub type Kind = values.Kind
+pub type Mismatch = tally.Mismatch
 pub type Options = field.Options
 pub type Precision = hyperloglog.Precision
 pub type Value = values.Value
@@ -55,6 +56,10 @@ pub fn Profile.new(key: HashKey, options: Options = Options {}) -> Profile<R> {
 }
 
 pub fn Profile.add(edit self, record: R) { record.add_to(edit @tally, 0) }
+
+// Adds another batch's profile to this one. If they weren't made with the same key and options, it
+// fails and changes nothing.
+pub fn Profile.merge(edit self, other: Profile<R>) fails Mismatch { @tally.merge(other.tally) }
 
 // Returns how many records have been added.
 pub fn Profile.count(self) -> Int { @tally.fields[0].count + @tally.fields[0].missing }

@@ -4,12 +4,27 @@ import ./field { Field, Options }
 import ./hash_key { HashKey }
 import ./layout { Column }
 
-pub type Tally { key: HashKey, pub readonly fields: List<Field>, ends: List<Size> }
-  where ends.size == fields.size
+pub type Mismatch = different_keys | different_options
+
+Mismatch is Shown {
+  fn text(self) -> LogLine {
+    match self {
+      :different_keys => "can't merge profiles that were made with different keys"
+      :different_options => "can't merge profiles that were made with different options"
+    }
+  }
+}
+
+pub type Tally {
+  key: HashKey,
+  options: Options,
+  pub readonly fields: List<Field>,
+  ends: List<Size>,
+} where ends.size == fields.size
 
 pub fn Tally.new(columns: [Column], key: HashKey, options: Options) -> Tally {
   fields = columns.map(column => Field.new(column.path, column.kind, column.bounds, options))
-  Tally { key, fields, ends: columns.map(column => column.end) }
+  Tally { key, options, fields, ends: columns.map(column => column.end) }
 }
 
 // Returns the position that follows this column and all that are inside it.
@@ -28,4 +43,15 @@ pub fn Tally.add_missing(edit self, at: Size) {
     @fields[inner].add_missing()
     inner = if @fields[inner].kind is :record { inner + 1 } else { @ends[inner] }
   }
+}
+
+// `other` has to have the same columns.
+pub fn Tally.merge(edit self, other: Tally) fails Mismatch {
+  require other.fields.size == @fields.size
+
+  // Under two keys, a value that's in both batches would count twice.
+  if other.key != @key { fail :different_keys }
+  if other.options != @options { fail :different_options }
+
+  for at, field in other.fields { @fields[at].merge(field) }
 }

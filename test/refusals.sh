@@ -25,3 +25,14 @@ type Filter = word(Text) | either(Filter, Filter)
 data Search { filter: Filter }
 fn main() { Console.print("{Profile<Search>.new(profiles.new_key()).count()}") }
 END
+
+expect_refusal 'type-mismatch' <<'END'
+data Order { id: Int }
+data Refund { id: Int }
+
+fn main() {
+  key = profiles.new_key()
+  var orders = Profile<Order>.new(key)
+  orders.merge(Profile<Refund>.new(key))
+}
+END
