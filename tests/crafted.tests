@@ -1,0 +1,28 @@
+// An attacker who knows a key can choose values that ruin an estimate under it, but under no other.
+
+import profiles { HashKey, Options, Profiled }
+import ./helpers { field_at, key }
+
+data Row<T> { value: T }
+
+fn estimate<T: Profiled + Copy>(values: [T], under: HashKey) -> Int {
+  profile = profiles.of(values.map(value => Row { value }), under, Options { precision: 6 })
+  (field_at(profile, "value").distinct() else panic("it isn't a record")).count()
+}
+
+// Returns the values that share a register with the first, so that together they look like one.
+fn colliding<T: Profiled + Copy>(values: [T], under: HashKey) -> List<T> {
+  values.filter(value => estimate([values[0], value], under) == 1)
+}
+
+test "values that are crafted against one key don't skew the count under another" {
+  known = HashKey.from_bytes([0; 16])
+
+  numbers = colliding(List.filled_by(10_000, number => number), known)
+  expect numbers.size > 100 and estimate(numbers, known) == 1
+  expect (estimate(numbers, key) - numbers.size).abs() < numbers.size / 3
+
+  texts = colliding(List.filled_by(10_000, number => "user {number}"), known)
+  expect texts.size > 100 and estimate(texts, known) == 1
+  expect (estimate(texts, key) - texts.size).abs() < texts.size / 3
+}
