@@ -20,6 +20,15 @@ pub type Fraction = Decimal(9) where 0 <= it <= 1
 
 pub type DistinctCount = exact(Int) | estimate(Int)
 
+DistinctCount is Shown {
+  fn text(self) -> Text {
+    match self {
+      :exact(count) => "{count}"
+      :estimate(count) => "~{count}"
+    }
+  }
+}
+
 pub fn DistinctCount.count(self) -> Int {
   match self {
     :exact(count) | :estimate(count) => count

@@ -9,6 +9,7 @@ import ./hash_key
 import ./hyperloglog
 import ./layout { Column, Layout }
 import ./quantiles
+import ./report
 import ./tally { Tally }
 import ./values
 import ./walk
@@ -21,6 +22,7 @@ pub type HashKey = hash_key.HashKey
 pub type Kind = values.Kind
 pub type Mismatch = tally.Mismatch
 pub type Options = field.Options
+pub type Places = values.Places
 pub type Precision = hyperloglog.Precision
 pub type Value = values.Value
 
@@ -75,3 +77,6 @@ pub fn Profile.fields(self) -> [Field] {
 pub fn Profile.get(self, path: Str) -> read Field? {
   @fields().first_where(field => field.path == path)
 }
+
+// Returns a table with a row for each field: its counts, its median and its 99th percentile.
+pub fn Profile.table(self) -> Text { report.table_of(@fields()) }

@@ -1,5 +1,8 @@
 // What kinds of field there are, and the values that their quantiles have.
 
+// As many as a Decimal can have.
+pub type Places = Int where 0 <= it <= 18
+
 pub type Kind =
   | record      // A nested record only has counts, since its fields have profiles of their own.
   | collection  // Its values are the collection's sizes.
@@ -7,7 +10,7 @@ pub type Kind =
   | bool
   | integer
   | float
-  | decimal(places: Int)
+  | decimal(places: Places)
   | duration
   | moment
   | text
@@ -18,10 +21,33 @@ pub type Value =
   | bool(Bool)
   | integer(i128)
   | float(F64)
-  | decimal(units: Int, places: Int)  // 12.50 is 1250 units with 2 places.
+  | decimal(units: Int, places: Places)  // 12.50 is 1250 units with 2 places.
   | duration(Duration)
   | moment(Moment)
   | text(Text)
+
+Value is Shown {
+  fn text(self) -> Text {
+    match self {
+      :case(text) | :text(text) => text
+      :bool(value) => "{value}"
+      :integer(number) => "{number}"
+      :float(number) => "{number}"
+      :decimal(units, places) => decimal_text(units, places)
+      :duration(duration) => "{duration}"
+      :moment(moment) => "{moment}"
+    }
+  }
+}
+
+fn decimal_text(units: Int, places: Places) -> Text {
+  if places == 0 { return "{units}" }
+
+  sign = if units < 0 { "-" } else { "" }
+  digits = "{i128(units).abs()}".pad_start(places + 1, '0')
+  point = digits.size - places
+  "{sign}{digits[..point]}.{digits[point..]}"
+}
 
 // A field that isn't text keeps each value as a code, which is a whole number that sorts as the
 // value does. This turns one back.

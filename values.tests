@@ -14,3 +14,9 @@ test "floats' codes sort as the floats do" (a: F64, b: F64) {
   if a.is_nan() or b.is_nan() { return }
   expect (float_code(a) < float_code(b)) == (a < b)
 }
+
+test "a decimal value prints as its Decimal does" (amount: Amount) {
+  expect "{Value.decimal(amount.units, 3)}" == "{amount}"
+}
+
+expect "{Value.decimal(-12, 0)}" == "-12"

@@ -1,0 +1,23 @@
+import profiles
+import ./helpers { key }
+
+data Sensor { name: Text, fault: Int? }
+data Reading { sensor: Sensor, is_on: Bool, volts: List<F64> }
+
+test "the table has a row for each path, and no control characters" {
+  reading = Reading {
+    sensor: Sensor { name: "a\nb", fault: none },
+    is_on: true,
+    volts: [1.5, 3.25],
+  }
+
+  expect profiles.of([reading], key).table().lines() == [
+    "path          count  missing  distinct  median  p99     rank error",
+    "sensor            1        0",
+    "sensor.name       1        0        ~1  a\u{fffd}b     a\u{fffd}b              0",
+    "sensor.fault      0        1        ~0  -       -                0",
+    "is_on             1        0         1  true    true             0",
+    "volts             1        0        ~1  size 2  size 2           0",
+    "volts[]           2        0        ~2  1.5     3.25             0",
+  ]
+}
