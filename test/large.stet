@@ -1,0 +1,58 @@
+// Profiles 4 million records with the default options, and checks the answers against ones that are
+// known in advance.
+
+import parallel
+import profiles { Field, Fraction, HashKey, Profile }
+
+const count = 4_000_000
+const shard_count = 8
+
+data Event { id: Int, user: Text, month: Int where 1 <= it <= 12, score: F64? }
+
+data Wrong { what: Text }
+
+// The ids are the numbers below `count`, shuffled, since the multiplier shares no factor with it.
+fn event(number: Int) -> Event {
+  id = number * 2_654_435_761 % count
+  score: F64? = if id % 10 == 0 { none } else { F64(id) / 8.0 }
+  Event { id, user: "user {(id / 4).zero_pad(7)}", month: id % 11 + 1, score }
+}
+
+fn profile_shard(shard: Int, key: HashKey) -> Profile<Event> {
+  var profile = Profile<Event>.new(key)
+  size = count / shard_count
+  for number in shard * size..(shard + 1) * size { profile.add(event(number)) }
+  profile
+}
+
+fn check(is_right: Bool, what: Str) {
+  if not is_right { fail Wrong { what } }
+}
+
+// Allows three standard errors.
+fn has_about(field: Field, distinct: Int) -> Bool {
+  field.distinct() is some(:estimate(estimate)) and (estimate - distinct).abs() <= distinct / 41
+}
+
+fn main() {
+  key = HashKey.from_bytes([1; 16])
+  start = Clock.monotonic()
+  var day = Profile<Event>.new(key)
+  for profile in parallel.filled_by(shard_count, shard => profile_shard(shard, key)) {
+    day.merge(profile)
+  }
+
+  Console.print("{day.table()}\nIt took {Clock.monotonic() - start}.")
+
+  [id, user, month, score] = day.fields() else fail Wrong { what: "the paths" }
+  check(day.count() == count and score.missing == count / 10, "the counts")
+  check(month.distinct() == :exact(11), "the months")
+  check(has_about(id, count) and has_about(user, count / 4), "the distinct counts")
+  check(id.rank_error() <= count * 3 / 1000, "the stated rank error")
+
+  for percent in 1..=100 {
+    some(:integer(answer)) = id.quantile(Fraction.units(percent * 10_000_000))
+      else fail Wrong { what: "a quantile" }
+    check((answer + 1 - count / 100 * percent).abs() <= id.rank_error(), "percentile {percent}")
+  }
+}
