@@ -6,10 +6,15 @@
 // weight. The sketch adds up those shifts, and so its rank error is a guarantee and not a
 // likelihood.
 
+part proofs/quantiles
+
 // How many values fill a level.
 pub type Capacity = Size where it >= 2
 
 type Level<T: Owned> { weight: Size, values: List<T> }
+
+// Every value that was added to a sketch, or to one that was merged into it. Only proofs keep this.
+pub spec data History<T: Exact> { values: List<T> }
 
 pub type QuantileSketch<T: Ordered + Copy + Owned> {
   pub readonly capacity: Capacity,
@@ -19,23 +24,92 @@ pub type QuantileSketch<T: Ordered + Copy + Owned> {
   // The most by which the levels can overstate, and understate, how many values precede any other.
   overcount: Size = 0,
   undercount: Size = 0,
+
+  pub readonly added: ProofOnly<History<T>> = proof_only(History { values: [] }),
+}
+  claim @levels.size >= 1 and every at, level in @levels { level.weight == 1 << at }
+  claim @count == @added.values.size and @count == total_weight(@levels)
+  claim every level in @levels {
+    every value in level.values { @added.values.has(value) }
+  }
+
+  // Wherever you cut, the levels' weight before it is within the error of the true count.
+  claim every cut: Cut<T> {
+    -@undercount <= weight_before(@levels, cut) - count_before(@added.values, cut) <= @overcount
+  }
+
+// A place among sorted values. It's just after all that equal this one if the Bool is true, and
+// otherwise just before them.
+pub type Cut<T> = (T, Bool)
+
+spec fn precedes<T: Ordered + Exact>(value: T, cut: Cut<T>) -> Bool {
+  (pivot, is_after) = cut
+  if is_after { value <= pivot } else { value < pivot }
+}
+
+pub spec fn count_before<T: Ordered + Exact>(values: [T], cut: Cut<T>) -> Int {
+  values.count(value => precedes(value, cut))
+}
+
+spec fn weight_before<T: Ordered + Owned>(levels: [Level<T>], cut: Cut<T>) -> Int {
+  levels.sum(level => level.weight * count_before(level.values, cut))
+}
+
+spec fn total_weight<T: Owned>(levels: [Level<T>]) -> Int {
+  levels.sum(level => level.weight * level.values.size)
 }
 
 pub fn QuantileSketch.new(capacity: Capacity) -> QuantileSketch<T> {
+  claim result.added.values == []
+
   QuantileSketch { capacity, levels: [Level { weight: 1, values: [] }] }
 }
 
 pub fn QuantileSketch.add(edit self, take value: T) {
+  claim @added.values == old @added.values + [old value]
+
+  @added = proof_only(History { values: @added.values + [value] })
   @levels[0].values.push(value)
   @count += 1
   if @levels[0].values.size >= @capacity { @compact_full_levels() }
 }
 
 pub fn QuantileSketch.merge(edit self, other: QuantileSketch<T>) {
+  claim @added.values == old @added.values + other.added.values
+
   for at, level in other.levels {
+    invariant at <= @levels.size and @levels.size >= 1
+    invariant every i, mine in @levels { mine.weight == 1 << i }
+    invariant every mine in @levels {
+      every value in mine.values { @added.values.has(value) or other.added.values.has(value) }
+    }
+
+    invariant total_weight(@levels) == total_weight(old @levels) + total_weight(other.levels[..at])
+    invariant every cut: Cut<T> {
+      weight_before(@levels, cut)
+        == weight_before(old @levels, cut) + weight_before(other.levels[..at], cut)
+    }
+
+    spec before = @levels
     if at == @levels.size { @levels.push(level) } else { @levels[at].values.extend(level.values) }
+    prove every cut: Cut<T> {
+      weight_before(@levels, cut)
+        == weight_before(before, cut) + level.weight * count_before(level.values, cut)
+    } by {
+      if at < before.size {
+        prove count_before(@levels[at].values, cut)
+          == count_before(before[at].values, cut) + count_before(level.values, cut)
+        one_level_changes(before, @levels, at, cut)
+      }
+    }
+
+    prove every cut: Cut<T> {
+      weight_before(other.levels[..at + 1], cut)
+        == weight_before(other.levels[..at], cut) + level.weight * count_before(level.values, cut)
+    }
   }
 
+  @added = proof_only(History { values: @added.values + other.added.values })
   @count += other.count
   @overcount += other.overcount
   @undercount += other.undercount
@@ -49,20 +123,37 @@ pub fn QuantileSketch.rank_error(self) -> Size { max(@overcount, @undercount) }
 // that were added were sorted.
 pub fn QuantileSketch.at_rank(self, rank: Int) -> T {
   require 1 <= rank <= @count
+  claim @added.values.has(result)
+  claim count_before(@added.values, (result, false)) < rank + @rank_error()
+  claim count_before(@added.values, (result, true)) >= rank - @rank_error()
 
   var weighted = @levels.flat_map(level => level.values.map(value => (value, level.weight)))
+  spec unsorted = weighted
   weighted.sort()
+  prove every cut: Cut<T> { pairs_before(weighted, cut) == weight_before(@levels, cut) } by {
+    flattening_keeps_weight(@levels, cut)
+    prove pairs_before(weighted, cut) == pairs_before(unsorted, cut)
+  }
 
   var passed = 0
-  for (value, weight) in weighted {
+  for at, (value, weight) in weighted {
+    invariant passed == weighted[..at].sum(pair => pair.1) and passed < rank
+
     passed += weight
-    if passed >= rank { return value }
+    if passed >= rank {
+      proof running_weight_brackets(weighted, at)
+      prove count_before(@added.values, (value, false)) < rank + @undercount
+      prove count_before(@added.values, (value, true)) >= rank - @overcount
+      return value
+    }
   }
 
   panic("the weights add up to the count")
 }
 
 fn QuantileSketch.compact_full_levels(edit self) {
+  claim @added.values == old @added.values
+
   var at = 0
   while at < @levels.size {
     if @levels[at].values.size >= @capacity { @compact(at) }
@@ -71,6 +162,8 @@ fn QuantileSketch.compact_full_levels(edit self) {
 }
 
 fn QuantileSketch.compact(edit self, at: Size) {
+  claim @added.values == old @added.values
+
   weight = @levels[at].weight
   if at + 1 == @levels.size { @levels.push(Level { weight: 2 * weight, values: [] }) }
 
@@ -79,15 +172,59 @@ fn QuantileSketch.compact(edit self, at: Size) {
   keeps_lower = @overcount <= @undercount
   if keeps_lower { @overcount += weight } else { @undercount += weight }
 
+  spec before = @levels
   kept = halve(edit @levels[at].values, keeps_lower)
+  spec between = @levels
+  spec moved = kept
   @levels[at + 1].values.append(kept)
+
+  prove every cut: Cut<T> {
+    weight_before(before, cut) == weight_before(old @levels, cut)
+  }
+
+  prove every cut: Cut<T> {
+    shift = weight_before(@levels, cut) - weight_before(before, cut)
+    shift == 0 or shift == if keeps_lower { weight } else { -weight }
+  } by {
+    one_level_changes(before, between, at, cut)
+    one_level_changes(between, @levels, at + 1, cut)
+    prove count_before(@levels[at + 1].values, cut)
+      == count_before(between[at + 1].values, cut) + count_before(moved, cut)
+    prove between[at + 1].weight == 2 * weight
+    prove weight_before(@levels, cut) - weight_before(before, cut)
+      == weight * (
+        count_before(between[at].values, cut) + 2 * count_before(moved, cut)
+          - count_before(before[at].values, cut)
+      )
+  }
 }
 
 // Takes the values out in sorted pairs, and returns one of each pair. An odd one stays behind.
 fn halve<T: Ordered + Copy + Owned>(edit values: List<T>, keeps_lower: Bool) -> List<T> {
+  claim (old values).size == values.size + 2 * result.size
+  claim every value in values { (old values).has(value) }
+  claim every value in result { (old values).has(value) }
+  claim every cut: Cut<T> {
+    shift =
+      count_before(values, cut) + 2 * count_before(result, cut) - count_before(old values, cut)
+    shift == 0 or shift == if keeps_lower { 1 } else { -1 }
+  }
+
   values.sort()
   pairs = values.size / 2
   kept = List.filled_by(pairs, pair => values[2 * pair + Int(not keeps_lower)])
+  spec sorted = values
   values.remove_range(0, 2 * pairs)
+  prove every cut: Cut<T> { count_before(sorted, cut) == count_before(old values, cut) }
+  prove every cut: Cut<T> {
+    shift = count_before(values, cut) + 2 * count_before(kept, cut) - count_before(sorted, cut)
+    shift == 0 or shift == if keeps_lower { 1 } else { -1 }
+  } by {
+    k = count_before(sorted, cut)
+    cut_splits_sorted(sorted, cut)
+    count_of_prefix(kept, cut, min(pairs, (k + Int(keeps_lower)) / 2))
+    count_of_prefix(values, cut, max(0, k - 2 * pairs))
+  }
+
   kept
 }
