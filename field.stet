@@ -51,9 +51,33 @@ pub type Field {
 
   summary: Summary,
 }
+  // A bitmap has a bit for each code that was added, and no other bit is set.
+  claim if @summary is :narrow_numbers(low, seen, quantiles) {
+    codes = quantiles.added.values
+    every code in codes { low <= code < low + seen.size }
+      and every position in 0..seen.size { seen.has(position) == codes.has(low + position) }
+  }
+
+// The codes that were added to a field, in order. Only proofs have them.
+spec fn Field.codes(self) -> [i128] {
+  match @summary {
+    :narrow_numbers(_, _, quantiles) | :numbers(_, quantiles) => quantiles.added.values
+    :counts_only | :texts(_, _) => []
+  }
+}
 
 // `bounds` has to include every code that the field can have.
 internal fn Field.new(take path: Text, take kind: Kind, bounds: Bounds, options: Options) -> Field {
+  claim result.count == 0 and result.missing == 0 and result.codes() == []
+
+  // A field has a bitmap just when it has fewer codes than a sketch has registers.
+  claim {
+    size = max(bounds.high - bounds.low + 1, 0)
+    has_codes = result.kind is not (:record | :text | :number_as_text)
+    is_narrow = has_codes and size < 1 << options.precision
+    if result.bitmap_size() is some(bits) { is_narrow and bits == size } else { not is_narrow }
+  }
+
   Options { precision, quantile_capacity } = options
   summary: Summary = if kind is :record {
     :counts_only
@@ -70,6 +94,13 @@ internal fn Field.new(take path: Text, take kind: Kind, bounds: Bounds, options:
 
 // Returns how many different values were present, or none for a nested record.
 pub fn Field.distinct(self) -> DistinctCount? {
+  claim if @summary is :narrow_numbers(low, seen, _) {
+    result is some(:exact(count))
+      and count == range_list(0, seen.size).count(position => @codes().has(low + position))
+  } else {
+    result is not some(:exact(_))
+  }
+
   match @summary {
     :counts_only => none
     :narrow_numbers(_, seen, _) => :exact(seen.count())
@@ -121,6 +152,10 @@ internal fn Field.add_record(edit self) {
 }
 
 internal fn Field.add_code(edit self, code: i128, key: HashKey) {
+  claim @codes() == (old self).codes() + [code]
+  claim @count == old @count + 1 and @missing == old @missing
+  claim @bitmap_size() == (old self).bitmap_size()
+
   match edit @summary {
     :narrow_numbers(low, seen, quantiles) => {
       seen.add(Int(code - low))
@@ -145,10 +180,15 @@ internal fn Field.add_text(edit self, text: Str, key: HashKey) {
 
 // `other` has to be for the same column, with the same key and options.
 internal fn Field.merge(edit self, other: Field) {
+  claim if @summary is not :counts_only { @codes() == (old self).codes() + other.codes() }
+  claim @count == old @count + other.count and @missing == old @missing + other.missing
+  claim @bitmap_size() == (old self).bitmap_size()
+
   match edit @summary {
     :counts_only => {}
-    :narrow_numbers(_, seen, quantiles) => {
-      :narrow_numbers(_, more_seen, more_quantiles) = other.summary else panic(unlike_fields)
+    :narrow_numbers(low, seen, quantiles) => {
+      :narrow_numbers(its_low, more_seen, more_quantiles) = other.summary else panic(unlike_fields)
+      if its_low != low { panic(unlike_fields) }
       seen.merge(more_seen)
       quantiles.merge(more_quantiles)
     }
