@@ -4,7 +4,7 @@ import ./bitmap { Bitmap }
 import ./bounds { Bounds }
 import ./hash_key { HashKey }
 import ./hyperloglog { HyperLogLog, Precision, register_count }
-import ./quantiles { Capacity, QuantileSketch }
+import ./quantiles { Capacity, QuantileSketch, is_near_rank }
 import ./values { Kind, Value }
 
 pub data Options {
@@ -51,6 +51,8 @@ pub type Field {
 
   summary: Summary,
 }
+  claim @summary is :counts_only or @count == @codes().size + @texts().size
+
   // A bitmap has a bit for each code that was added, and no other bit is set.
   claim if @summary is :narrow_numbers(low, seen, quantiles) {
     codes = quantiles.added.values
@@ -58,7 +60,7 @@ pub type Field {
       and every position in 0..seen.size { seen.has(position) == codes.has(low + position) }
   }
 
-// The codes that were added to a field, in order. Only proofs have them.
+// The codes that were added to a field, in order. Only proofs have these, and the texts.
 spec fn Field.codes(self) -> [i128] {
   match @summary {
     :narrow_numbers(_, _, quantiles) | :numbers(_, quantiles) => quantiles.added.values
@@ -66,9 +68,13 @@ spec fn Field.codes(self) -> [i128] {
   }
 }
 
+spec fn Field.texts(self) -> [Text] {
+  if @summary is :texts(_, quantiles) { quantiles.added.values } else { [] }
+}
+
 // `bounds` has to include every code that the field can have.
 internal fn Field.new(take path: Text, take kind: Kind, bounds: Bounds, options: Options) -> Field {
-  claim result.count == 0 and result.missing == 0 and result.codes() == []
+  claim result.count == 0 and result.missing == 0
 
   // A field has a bitmap just when it has fewer codes than a sketch has registers.
   claim {
@@ -118,6 +124,22 @@ pub fn Field.bitmap_size(self) -> Size? {
 // Returns the value whose rank is `fraction * count`, rounded up, give or take `rank_error`. So 0.5
 // gives the median. Returns none if no value was present, or for a nested record.
 pub fn Field.quantile(self, fraction: Fraction) -> Value? {
+  claim (result is none) == (@count == 0 or @summary is :counts_only)
+  claim if result is some(value) {
+    rank = rank_of(fraction, @count)
+    if @summary is :texts(_, _) {
+      any text in @texts() {
+        identical(value, @kind.value_of_text(text))
+          and is_near_rank(@texts(), text, rank, @rank_error())
+      }
+    } else {
+      any code in @codes() {
+        identical(value, @kind.value_of_code(code))
+          and is_near_rank(@codes(), code, rank, @rank_error())
+      }
+    }
+  }
+
   if @count == 0 { return none }
 
   rank = rank_of(fraction, @count)
@@ -139,6 +161,10 @@ pub fn Field.rank_error(self) -> Size {
 }
 
 fn rank_of(fraction: Fraction, count: Size) -> Int {
+  // It's the first rank that has at least this fraction of the values at or before it.
+  claim result >= 1 and result * 1_000_000_000 >= fraction.units * count
+  claim result == 1 or (result - 1) * 1_000_000_000 < fraction.units * count
+
   billion = 1_000_000_000
   max(1, Int((i128(fraction.units) * count + billion - 1) / billion))
 }
@@ -172,6 +198,9 @@ internal fn Field.add_code(edit self, code: i128, key: HashKey) {
 }
 
 internal fn Field.add_text(edit self, text: Str, key: HashKey) {
+  claim @texts() == (old self).texts() + [text]
+  claim @count == old @count + 1 and @missing == old @missing
+
   :texts(sketch, quantiles) = edit @summary else panic("this kind of field has no texts")
   sketch.add(key.hash_text(text))
   quantiles.add(text)
@@ -180,7 +209,11 @@ internal fn Field.add_text(edit self, text: Str, key: HashKey) {
 
 // `other` has to be for the same column, with the same key and options.
 internal fn Field.merge(edit self, other: Field) {
-  claim if @summary is not :counts_only { @codes() == (old self).codes() + other.codes() }
+  claim if @summary is not :counts_only {
+    @codes() == (old self).codes() + other.codes()
+      and @texts() == (old self).texts() + other.texts()
+  }
+
   claim @count == old @count + other.count and @missing == old @missing + other.missing
   claim @bitmap_size() == (old self).bitmap_size()
 

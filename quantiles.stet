@@ -40,15 +40,22 @@ pub type QuantileSketch<T: Ordered + Copy + Owned> {
 
 // A place among sorted values. It's just after all that equal this one if the Bool is true, and
 // otherwise just before them.
-pub type Cut<T> = (T, Bool)
+type Cut<T> = (T, Bool)
 
 spec fn precedes<T: Ordered + Exact>(value: T, cut: Cut<T>) -> Bool {
   (pivot, is_after) = cut
   if is_after { value <= pivot } else { value < pivot }
 }
 
-pub spec fn count_before<T: Ordered + Exact>(values: [T], cut: Cut<T>) -> Int {
+spec fn count_before<T: Ordered + Exact>(values: [T], cut: Cut<T>) -> Int {
   values.count(value => precedes(value, cut))
+}
+
+// Says whether sorting the values would put this one within `error` places of `rank`.
+pub spec fn is_near_rank<T: Ordered + Exact>(values: [T], value: T, rank: Int, error: Int) -> Bool {
+  first = count_before(values, (value, false)) + 1
+  last = count_before(values, (value, true))
+  first - error <= rank <= last + error
 }
 
 spec fn weight_before<T: Ordered + Owned>(levels: [Level<T>], cut: Cut<T>) -> Int {
@@ -124,8 +131,7 @@ pub fn QuantileSketch.rank_error(self) -> Size { max(@overcount, @undercount) }
 pub fn QuantileSketch.at_rank(self, rank: Int) -> T {
   require 1 <= rank <= @count
   claim @added.values.has(result)
-  claim count_before(@added.values, (result, false)) < rank + @rank_error()
-  claim count_before(@added.values, (result, true)) >= rank - @rank_error()
+  claim is_near_rank(@added.values, result, rank, @rank_error())
 
   var weighted = @levels.flat_map(level => level.values.map(value => (value, level.weight)))
   spec unsorted = weighted
