@@ -215,7 +215,7 @@ internal fn Field.merge(edit self, other: Field) {
   }
 
   claim @count == old @count + other.count and @missing == old @missing + other.missing
-  claim @bitmap_size() == (old self).bitmap_size()
+  claim @path == old @path and @bitmap_size() == (old self).bitmap_size()
 
   match edit @summary {
     :counts_only => {}

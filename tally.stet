@@ -48,6 +48,16 @@ pub fn Tally.add_missing(edit self, at: Size) {
 // `other` has to have the same columns.
 pub fn Tally.merge(edit self, other: Tally) fails Mismatch {
   require other.fields.size == @fields.size
+  claim fails == (other.key != old @key or other.options != old @options)
+  claim if fails { identical(self, old self) }
+  claim if succeeds {
+    @fields.size == other.fields.size and every at, field in @fields {
+      before = (old @fields)[at]
+      field.path == before.path
+        and field.count == before.count + other.fields[at].count
+        and field.missing == before.missing + other.fields[at].missing
+    }
+  }
 
   // Under two keys, a value that's in both batches would count twice.
   if other.key != @key { fail :different_keys }
