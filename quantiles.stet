@@ -221,7 +221,6 @@ fn halve<T: Ordered + Copy + Owned>(edit values: List<T>, keeps_lower: Bool) -> 
   kept = List.filled_by(pairs, pair => values[2 * pair + Int(not keeps_lower)])
   spec sorted = values
   values.remove_range(0, 2 * pairs)
-  prove every cut: Cut<T> { count_before(sorted, cut) == count_before(old values, cut) }
   prove every cut: Cut<T> {
     shift = count_before(values, cut) + 2 * count_before(kept, cut) - count_before(sorted, cut)
     shift == 0 or shift == if keeps_lower { 1 } else { -1 }
@@ -229,7 +228,6 @@ fn halve<T: Ordered + Copy + Owned>(edit values: List<T>, keeps_lower: Bool) -> 
     k = count_before(sorted, cut)
     cut_splits_sorted(sorted, cut)
     count_of_prefix(kept, cut, min(pairs, (k + Int(keeps_lower)) / 2))
-    count_of_prefix(values, cut, max(0, k - 2 * pairs))
   }
 
   kept

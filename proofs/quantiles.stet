@@ -61,9 +61,4 @@ proof fn running_weight_brackets<T: Ordered + Exact>(pairs: [(T, Size)], at: Int
 
   claim pairs_before(pairs, (pairs[at].0, false)) <= pairs[..at].sum(pair => pair.1)
   claim pairs_before(pairs, (pairs[at].0, true)) >= pairs[..at + 1].sum(pair => pair.1)
-
-  prove pairs_before(pairs[at..], (pairs[at].0, false)) == 0
-  prove pairs_before(pairs[..at], (pairs[at].0, false)) <= pairs[..at].sum(pair => pair.1)
-  prove pairs_before(pairs[at + 1..], (pairs[at].0, true)) >= 0
-  prove pairs_before(pairs[..at + 1], (pairs[at].0, true)) == pairs[..at + 1].sum(pair => pair.1)
 }
