@@ -3,7 +3,6 @@
 
 pub module
 
-import arrays
 import ./field
 import ./hash_key
 import ./hyperloglog
@@ -43,7 +42,9 @@ fn columns_of<R: Profiled>() -> List<Column> {
 
 // Makes a random key. Profiles can only be merged if they share one.
 pub fn new_key() -> HashKey uses Random.bytes {
-  HashKey.from_bytes(arrays.from_list<16, u8>(Random.bytes(16)) else panic("asked for 16 bytes"))
+  var bytes: [u8; 16] = [0; 16]
+  for at, byte in Random.bytes(16) { bytes[at] = byte }
+  HashKey.from_bytes(bytes)
 }
 
 // Returns the profile of these records, to which more can be added.
