@@ -3,6 +3,7 @@
 ## Open questions
 - **Do nested records and lists get profiles of their own?** SPEC.md gives every field path a profile, but sketches only to numbers and text. Here a nested record gets one with just its counts, and a list gets one of its sizes.
 - **What is a quantile of text?** Here it's by the texts' byte order, and not by their lengths.
+- **Which declared ranges count?** A type's facts only give a range for a condition that does nothing but bound one field. Any other, such as `it is 1..=12`, or two fields' bounds joined by `and`, isn't seen, so that field gets a sketch although its range is narrow.
 - **What about a type that contains itself?** It has endless field paths, so they can't each have a profile. It's refused when the program is built, unless it skips the field that leads back to it.
 - **Do shards run in separate processes?** SPEC.md doesn't ask for a saved form, so profiles merge only within one program.
 
@@ -14,3 +15,13 @@
 5. A quantile is never further from the rank that I asked for than the rank error that its profile states.
 6. Someone who doesn't know my key can't craft values that skew a distinct count.
 7. Profiles that can't be combined are refused, and a refused merge changes nothing.
+
+## Other rules
+- When a record is missing, so is each of its fields. A missing list has no items to be missing, and what a case holds isn't missing when another case is chosen.
+- An empty text or list is a value. -0.0 and 0.0 are one value.
+- A variant's cases are ordered as they're declared. A case that holds one unnamed value has it at `payment.card`, and several at `payment.split.0` and so on.
+- If the type that's profiled isn't a record, its own path is the empty text.
+- Decimals, Durations and collections' sizes can have bitmaps. Floats, text, Chars, Moments and indexes never do, and an end of a Decimal's range is ignored if it has more than 15 digits.
+- A date, a UUID, an address or another type that's read from text is one value, and is profiled as its text. Big numbers sort as numbers, and a NanoDuration is its count of nanoseconds.
+- A type that hides its fields behind a stand-in is profiled as that stand-in.
+- An estimate is never more than the field's count.
