@@ -11,8 +11,8 @@ fn describe_items<T: Profiled>(edit layout: Layout, path: Str, sizes: Bounds) {
   )
 }
 
-fn declared_sizes(ranges: [Range]) -> Bounds {
-  Bounds { low: 0, high: Int.max_value() }.within(ranges, :items)
+fn declared_sizes(conditions: [Condition]) -> Bounds {
+  Bounds { low: 0, high: Int.max_value() }.overlap(allowed_by(conditions, :items))
 }
 
 fn add_items<T: Profiled>(items: [T], edit tally: Tally, at: Size) {
@@ -21,23 +21,23 @@ fn add_items<T: Profiled>(items: [T], edit tally: Tally, at: Size) {
 }
 
 List<T: Profiled> is Profiled {
-  fn describe(edit layout: Layout, path: Str, ranges: [Range]) {
-    describe_items<T>(edit layout, path, declared_sizes(ranges))
+  fn describe(edit layout: Layout, path: Str, conditions: [Condition]) {
+    describe_items<T>(edit layout, path, declared_sizes(conditions))
   }
 
   fn add_to(self, edit tally: Tally, at: Size) { add_items(self, edit tally, at) }
 }
 
 Slice<T: Profiled> is Profiled {
-  fn describe(edit layout: Layout, path: Str, ranges: [Range]) {
-    describe_items<T>(edit layout, path, declared_sizes(ranges))
+  fn describe(edit layout: Layout, path: Str, conditions: [Condition]) {
+    describe_items<T>(edit layout, path, declared_sizes(conditions))
   }
 
   fn add_to(self, edit tally: Tally, at: Size) { add_items(self, edit tally, at) }
 }
 
 Array<T: Profiled, n> is Profiled {
-  fn describe(edit layout: Layout, path: Str, _: [Range]) {
+  fn describe(edit layout: Layout, path: Str, _: [Condition]) {
     describe_items<T>(edit layout, path, Bounds { low: n, high: n })
   }
 
@@ -45,8 +45,8 @@ Array<T: Profiled, n> is Profiled {
 }
 
 Deque<T: Profiled> is Profiled {
-  fn describe(edit layout: Layout, path: Str, ranges: [Range]) {
-    describe_items<T>(edit layout, path, declared_sizes(ranges))
+  fn describe(edit layout: Layout, path: Str, conditions: [Condition]) {
+    describe_items<T>(edit layout, path, declared_sizes(conditions))
   }
 
   fn add_to(self, edit tally: Tally, at: Size) {
@@ -56,8 +56,8 @@ Deque<T: Profiled> is Profiled {
 }
 
 Set<T: Profiled + Key> is Profiled {
-  fn describe(edit layout: Layout, path: Str, ranges: [Range]) {
-    describe_items<T>(edit layout, path, declared_sizes(ranges))
+  fn describe(edit layout: Layout, path: Str, conditions: [Condition]) {
+    describe_items<T>(edit layout, path, declared_sizes(conditions))
   }
 
   fn add_to(self, edit tally: Tally, at: Size) {
@@ -67,8 +67,8 @@ Set<T: Profiled + Key> is Profiled {
 }
 
 Map<K: Profiled + Key, V: Profiled> is Profiled {
-  fn describe(edit layout: Layout, path: Str, ranges: [Range]) {
-    layout.add_parent(path, :collection, declared_sizes(ranges), (edit inner) => {
+  fn describe(edit layout: Layout, path: Str, conditions: [Condition]) {
+    layout.add_parent(path, :collection, declared_sizes(conditions), (edit inner) => {
       K.describe(edit inner, "{path}[key]", [])
       V.describe(edit inner, "{path}[value]", [])
     })

@@ -13,29 +13,29 @@ fn add_printed<T: FromText>(value: T, edit tally: Tally, at: Size) {
 }
 
 big.Integer is Profiled {
-  fn describe(edit layout: Layout, path: Str, _: [Range]) { layout.add(path, :number_as_text) }
+  fn describe(edit layout: Layout, path: Str, _: [Condition]) { layout.add(path, :number_as_text) }
   fn add_to(self, edit tally: Tally, at: Size) { add_printed(self, edit tally, at) }
 }
 
 big.Nat is Profiled {
-  fn describe(edit layout: Layout, path: Str, _: [Range]) { layout.add(path, :number_as_text) }
+  fn describe(edit layout: Layout, path: Str, _: [Condition]) { layout.add(path, :number_as_text) }
   fn add_to(self, edit tally: Tally, at: Size) { add_printed(self, edit tally, at) }
 }
 
 // A Timestamp's own text drops a fraction of zero, and so sorts after the rest of its second.
 time.Timestamp is Profiled {
-  fn describe(edit layout: Layout, path: Str, _: [Range]) { layout.add(path, :text) }
+  fn describe(edit layout: Layout, path: Str, _: [Condition]) { layout.add(path, :text) }
   fn add_to(self, edit tally: Tally, at: Size) { tally.add_text(at, @format_fixed(9)) }
 }
 
 // A NanoDuration's text has units, and "9ns" would sort after "1s".
 time.NanoDuration is Profiled {
-  fn describe(edit layout: Layout, path: Str, _: [Range]) { layout.add(path, :integer) }
+  fn describe(edit layout: Layout, path: Str, _: [Condition]) { layout.add(path, :integer) }
   fn add_to(self, edit tally: Tally, at: Size) { tally.add_code(at, @ns) }
 }
 
 every FromText is Profiled {
-  fn describe(edit layout: Layout, path: Str, _: [Range]) {
+  fn describe(edit layout: Layout, path: Str, _: [Condition]) {
     describe_printed<Self>(edit layout, path)
   }
 
@@ -43,7 +43,7 @@ every FromText is Profiled {
 }
 
 every StandIn of Profiled is Profiled {
-  fn describe(edit layout: Layout, path: Str, _: [Range]) {
+  fn describe(edit layout: Layout, path: Str, _: [Condition]) {
     Self.As.describe(edit layout, path, [])
   }
 

@@ -2,84 +2,90 @@
 
 part of walk
 
-fn describe_integer(edit layout: Layout, path: Str, ranges: [Range], low: i128, high: i128) {
-  layout.add(path, :integer, Bounds { low, high }.within(ranges, :whole_numbers))
+fn describe_integer(
+  edit layout: Layout,
+  path: Str,
+  conditions: [Condition],
+  low: i128,
+  high: i128,
+) {
+  layout.add(path, :integer, Bounds { low, high }.overlap(allowed_by(conditions, :whole_numbers)))
 }
 
 Int is Profiled {
-  fn describe(edit layout: Layout, path: Str, ranges: [Range]) {
-    describe_integer(edit layout, path, ranges, Int.min_value(), Int.max_value())
+  fn describe(edit layout: Layout, path: Str, conditions: [Condition]) {
+    describe_integer(edit layout, path, conditions, Int.min_value(), Int.max_value())
   }
 
   fn add_to(self, edit tally: Tally, at: Size) { tally.add_code(at, self) }
 }
 
 i8 is Profiled {
-  fn describe(edit layout: Layout, path: Str, ranges: [Range]) {
-    describe_integer(edit layout, path, ranges, i8.min_value(), i8.max_value())
+  fn describe(edit layout: Layout, path: Str, conditions: [Condition]) {
+    describe_integer(edit layout, path, conditions, i8.min_value(), i8.max_value())
   }
 
   fn add_to(self, edit tally: Tally, at: Size) { tally.add_code(at, self) }
 }
 
 i16 is Profiled {
-  fn describe(edit layout: Layout, path: Str, ranges: [Range]) {
-    describe_integer(edit layout, path, ranges, i16.min_value(), i16.max_value())
+  fn describe(edit layout: Layout, path: Str, conditions: [Condition]) {
+    describe_integer(edit layout, path, conditions, i16.min_value(), i16.max_value())
   }
 
   fn add_to(self, edit tally: Tally, at: Size) { tally.add_code(at, self) }
 }
 
 i32 is Profiled {
-  fn describe(edit layout: Layout, path: Str, ranges: [Range]) {
-    describe_integer(edit layout, path, ranges, i32.min_value(), i32.max_value())
+  fn describe(edit layout: Layout, path: Str, conditions: [Condition]) {
+    describe_integer(edit layout, path, conditions, i32.min_value(), i32.max_value())
   }
 
   fn add_to(self, edit tally: Tally, at: Size) { tally.add_code(at, self) }
 }
 
 i128 is Profiled {
-  fn describe(edit layout: Layout, path: Str, ranges: [Range]) {
-    describe_integer(edit layout, path, ranges, i128.min_value(), i128.max_value())
+  fn describe(edit layout: Layout, path: Str, conditions: [Condition]) {
+    describe_integer(edit layout, path, conditions, i128.min_value(), i128.max_value())
   }
 
   fn add_to(self, edit tally: Tally, at: Size) { tally.add_code(at, self) }
 }
 
 u8 is Profiled {
-  fn describe(edit layout: Layout, path: Str, ranges: [Range]) {
-    describe_integer(edit layout, path, ranges, u8.min_value(), u8.max_value())
+  fn describe(edit layout: Layout, path: Str, conditions: [Condition]) {
+    describe_integer(edit layout, path, conditions, u8.min_value(), u8.max_value())
   }
 
   fn add_to(self, edit tally: Tally, at: Size) { tally.add_code(at, self) }
 }
 
 u16 is Profiled {
-  fn describe(edit layout: Layout, path: Str, ranges: [Range]) {
-    describe_integer(edit layout, path, ranges, u16.min_value(), u16.max_value())
+  fn describe(edit layout: Layout, path: Str, conditions: [Condition]) {
+    describe_integer(edit layout, path, conditions, u16.min_value(), u16.max_value())
   }
 
   fn add_to(self, edit tally: Tally, at: Size) { tally.add_code(at, self) }
 }
 
 u32 is Profiled {
-  fn describe(edit layout: Layout, path: Str, ranges: [Range]) {
-    describe_integer(edit layout, path, ranges, u32.min_value(), u32.max_value())
+  fn describe(edit layout: Layout, path: Str, conditions: [Condition]) {
+    describe_integer(edit layout, path, conditions, u32.min_value(), u32.max_value())
   }
 
   fn add_to(self, edit tally: Tally, at: Size) { tally.add_code(at, self) }
 }
 
 u64 is Profiled {
-  fn describe(edit layout: Layout, path: Str, ranges: [Range]) {
-    describe_integer(edit layout, path, ranges, u64.min_value(), u64.max_value())
+  fn describe(edit layout: Layout, path: Str, conditions: [Condition]) {
+    describe_integer(edit layout, path, conditions, u64.min_value(), u64.max_value())
   }
 
   fn add_to(self, edit tally: Tally, at: Size) { tally.add_code(at, self) }
 }
 
 Bool is Profiled {
-  fn describe(edit layout: Layout, path: Str, _: [Range]) {
+  fn describe(edit layout: Layout, path: Str, _: [Condition]) {
     layout.add(path, :bool, Bounds { low: 0, high: 1 })
   }
 
@@ -92,52 +98,52 @@ fn add_float(number: F64, edit tally: Tally, at: Size) {
 }
 
 F64 is Profiled {
-  fn describe(edit layout: Layout, path: Str, _: [Range]) { layout.add(path, :float) }
+  fn describe(edit layout: Layout, path: Str, _: [Condition]) { layout.add(path, :float) }
   fn add_to(self, edit tally: Tally, at: Size) { add_float(self, edit tally, at) }
 }
 
 F32 is Profiled {
-  fn describe(edit layout: Layout, path: Str, _: [Range]) { layout.add(path, :float) }
+  fn describe(edit layout: Layout, path: Str, _: [Condition]) { layout.add(path, :float) }
   fn add_to(self, edit tally: Tally, at: Size) { add_float(self, edit tally, at) }
 }
 
 every Decimal is Profiled {
-  fn describe(edit layout: Layout, path: Str, ranges: [Range]) {
-    layout.add(path, :decimal(Self.places), unbounded.within(ranges, :decimal_places(Self.places)))
+  fn describe(edit layout: Layout, path: Str, conditions: [Condition]) {
+    layout.add(path, :decimal(Self.places), allowed_by(conditions, :decimal_places(Self.places)))
   }
 
   fn add_to(self, edit tally: Tally, at: Size) { tally.add_code(at, @units) }
 }
 
 Duration is Profiled {
-  fn describe(edit layout: Layout, path: Str, ranges: [Range]) {
-    layout.add(path, :duration, unbounded.within(ranges, :microseconds))
+  fn describe(edit layout: Layout, path: Str, conditions: [Condition]) {
+    layout.add(path, :duration, allowed_by(conditions, :microseconds))
   }
 
   fn add_to(self, edit tally: Tally, at: Size) { tally.add_code(at, @micros()) }
 }
 
 Moment is Profiled {
-  fn describe(edit layout: Layout, path: Str, _: [Range]) { layout.add(path, :moment) }
+  fn describe(edit layout: Layout, path: Str, _: [Condition]) { layout.add(path, :moment) }
   fn add_to(self, edit tally: Tally, at: Size) { tally.add_code(at, @micros()) }
 }
 
 Text is Profiled {
-  fn describe(edit layout: Layout, path: Str, _: [Range]) { layout.add(path, :text) }
+  fn describe(edit layout: Layout, path: Str, _: [Condition]) { layout.add(path, :text) }
   fn add_to(self, edit tally: Tally, at: Size) { tally.add_text(at, self) }
 }
 
 Str is Profiled {
-  fn describe(edit layout: Layout, path: Str, _: [Range]) { layout.add(path, :text) }
+  fn describe(edit layout: Layout, path: Str, _: [Condition]) { layout.add(path, :text) }
   fn add_to(self, edit tally: Tally, at: Size) { tally.add_text(at, self) }
 }
 
 Char is Profiled {
-  fn describe(edit layout: Layout, path: Str, _: [Range]) { layout.add(path, :text) }
+  fn describe(edit layout: Layout, path: Str, _: [Condition]) { layout.add(path, :text) }
   fn add_to(self, edit tally: Tally, at: Size) { tally.add_text(at, "{self}") }
 }
 
 every Index is Profiled {
-  fn describe(edit layout: Layout, path: Str, _: [Range]) { layout.add(path, :integer) }
+  fn describe(edit layout: Layout, path: Str, _: [Condition]) { layout.add(path, :integer) }
   fn add_to(self, edit tally: Tally, at: Size) { tally.add_code(at, Int(self)) }
 }

@@ -4,8 +4,9 @@ part collections, scalars, opaque
 
 import big
 import time
-import type_parts { Array, Optional, Range, Read, Refused, Slice }
-import ./bounds { Bounds, ranges_on, unbounded }
+import type_parts { Array, Optional, Read, Refused, Slice }
+import ./bounds { Bounds, unbounded }
+import ./conditions { Condition, allowed_by, conditions_on_field, conditions_on_whole }
 import ./layout { Layout, part_path }
 import ./tally { Tally }
 import ./values { float_code, sortable_number }
@@ -13,9 +14,9 @@ import ./values { float_code, sortable_number }
 // The two members have to visit a type's parts in the same order, since a value finds its column
 // by position.
 pub trait Profiled reads {
-  // Adds a column for this type at `path`, and then one for each path inside it. `ranges` are
-  // those that the types around it declare for it.
-  internal describe(edit layout: Layout, path: Str, ranges: [Range]) fails Refused
+  // Adds a column for this type at `path`, and then one for each path inside it. `conditions`
+  // are those that the types around it declare for it.
+  internal describe(edit layout: Layout, path: Str, conditions: [Condition]) fails Refused
 
   // Counts this value in the column at `at`, and its parts in those that follow.
   internal add_to(self, edit tally: Tally, at: Size)
@@ -24,8 +25,8 @@ pub trait Profiled reads {
 }
 
 Optional<T: Profiled> is Profiled {
-  fn describe(edit layout: Layout, path: Str, ranges: [Range]) {
-    T.describe(edit layout, path, ranges)
+  fn describe(edit layout: Layout, path: Str, conditions: [Condition]) {
+    T.describe(edit layout, path, conditions)
   }
 
   fn add_to(self, edit tally: Tally, at: Size) {
@@ -34,8 +35,8 @@ Optional<T: Profiled> is Profiled {
 }
 
 Read<T: Profiled> is Profiled {
-  fn describe(edit layout: Layout, path: Str, ranges: [Range]) {
-    T.describe(edit layout, path, ranges)
+  fn describe(edit layout: Layout, path: Str, conditions: [Condition]) {
+    T.describe(edit layout, path, conditions)
   }
 
   fn add_to(self, edit tally: Tally, at: Size) { T.add_to(self, edit tally, at) }
@@ -43,9 +44,9 @@ Read<T: Profiled> is Profiled {
 
 // A refined or distinct type, a Box or a Frozen shares the path of what it wraps.
 every wrapper of Profiled is Profiled {
-  fn describe(edit layout: Layout, path: Str, ranges: [Range]) {
+  fn describe(edit layout: Layout, path: Str, conditions: [Condition]) {
     for _<F> in Self {
-      F.describe(edit layout, path, ranges_on("", Self.facts.rules) + ranges)
+      F.describe(edit layout, path, conditions_on_whole(Self.facts.rules) + conditions)
     }
   }
 
@@ -57,7 +58,7 @@ every wrapper of Profiled is Profiled {
 // A date, a UUID or an address has public parts, but is one value. The first block that fits a type
 // answers for it, so this has to come before those for variants and records.
 every FromText + StandIn is Profiled {
-  fn describe(edit layout: Layout, path: Str, _: [Range]) {
+  fn describe(edit layout: Layout, path: Str, _: [Condition]) {
     describe_printed<Self>(edit layout, path)
   }
 
@@ -66,7 +67,7 @@ every FromText + StandIn is Profiled {
 
 // A variant's own path has its cases. What a case holds is only counted when that case is chosen.
 every variant of Profiled is Profiled {
-  fn describe(edit layout: Layout, path: Str, _: [Range]) {
+  fn describe(edit layout: Layout, path: Str, _: [Condition]) {
     if Self.facts.nests { fail endless_paths(Self.facts.name) }
 
     var names = List<Text>()
@@ -109,13 +110,13 @@ every variant of Profiled is Profiled {
 }
 
 every record of Profiled is Profiled {
-  fn describe(edit layout: Layout, path: Str, _: [Range]) {
+  fn describe(edit layout: Layout, path: Str, _: [Condition]) {
     if Self.facts.nests { fail endless_paths(Self.facts.name) }
 
     layout.add_parent(path, :record, unbounded, (edit inner) => {
       for part<F> in Self {
-        ranges = ranges_on(part.name, Self.facts.rules)
-        F.describe(edit inner, part_path(path, part.name, part.index), ranges)
+        on_part = conditions_on_field(part.name, Self.facts.rules)
+        F.describe(edit inner, part_path(path, part.name, part.index), on_part)
       }
     })
   }
