@@ -4,6 +4,7 @@
 pub data Bounds { low: i128, high: i128 }
 
 pub const unbounded = Bounds { low: i128.min_value(), high: i128.max_value() }
+pub const no_codes = Bounds { low: 0, high: -1 }
 
 pub fn Bounds.has(self, code: i128) -> Bool { @low <= code <= @high }
 
@@ -21,4 +22,18 @@ pub fn Bounds.overlap(self, other: Bounds) -> Bounds {
   claim every code: i128 { result.has(code) == (@has(code) and other.has(code)) }
 
   Bounds { low: max(@low, other.low), high: min(@high, other.high) }
+}
+
+// Returns the narrowest bounds that include both of these.
+pub fn Bounds.span(self, other: Bounds) -> Bounds {
+  claim every code: i128 {
+    if @has(code) or other.has(code) { result.has(code) }
+  }
+
+  claim result.high < result.low
+    or [result.low, result.high].all(code => @has(code) or other.has(code))
+
+  if @high < @low { return other }
+  if other.high < other.low { return self }
+  Bounds { low: min(@low, other.low), high: max(@high, other.high) }
 }

@@ -1,25 +1,28 @@
 // Works out which codes a field can have, from the `where` conditions of the types around it.
 //
-// Whatever can't be read is left out. That's safe, since the bounds are then only wider.
+// The compiler only gives a range for a condition that does nothing but compare one field with
+// constants. Any other is read from its source. Whatever can't be read is left out, which is safe,
+// since the bounds are then only wider.
 
-import time
 import type_parts { End, Range, Rule, Unit }
-import ./bounds { Bounds, unbounded }
+import ./bounds { Bounds, no_codes, unbounded }
+import ./codes { Scale, code_of_literal, code_of_words }
+import ./tokens { inside_parentheses, tokens_of }
 
-// A condition that may limit a field. The compiler gives it a range if that's all that it does.
-pub data Condition { range: Range? }
+// A condition that may limit a field. `name` is what its source calls that field, such as `it`.
+pub data Condition { name: Text, source: Str, range: Range? }
 
-// What a field's codes count.
-pub type Scale = items | whole_numbers | decimal_places(Int) | microseconds
+// What to look for in a condition's source.
+data Subject { name: Text, scale: Scale }
 
 // Returns a refined or distinct type's rules, as conditions on its value.
 pub fn conditions_on_whole(rules: [Rule]) -> List<Condition> {
-  rules.map(rule => Condition { range: range_on("", rule) })
+  rules.map(rule => Condition { name: "it", source: rule.source, range: range_on("", rule) })
 }
 
 // Returns a record's rules, as conditions on one of its fields.
 pub fn conditions_on_field(name: Str, rules: [Rule]) -> List<Condition> {
-  rules.map(rule => Condition { range: range_on(name, rule) })
+  rules.map(rule => Condition { name, source: rule.source, range: range_on(name, rule) })
 }
 
 fn range_on(part: Str, rule: Rule) -> Range? {
@@ -35,7 +38,13 @@ pub fn allowed_by(conditions: [Condition], scale: Scale) -> Bounds {
 }
 
 fn Condition.bounds(self, scale: Scale) -> Bounds {
-  range = @range else return unbounded
+  if @range is some(range) { return bounds_of_range(range, scale) }
+
+  subject = Subject { name: if scale is :items { "{@name}.size" } else { @name }, scale }
+  subject.bounds_in(tokens_of(@source) else return unbounded)
+}
+
+fn bounds_of_range(range: Range, scale: Scale) -> Bounds {
   unit: Unit = if scale is :items { :items } else { :number }
   if range.unit != unit { return unbounded }
 
@@ -47,19 +56,69 @@ fn Condition.bounds(self, scale: Scale) -> Bounds {
 
 fn outermost_code(limit: End?, scale: Scale, inward: Int) -> i128? {
   end = try limit
-  code = try code_of(end.words, scale)
+  code = try code_of_words(end.words, scale)
   if end.is_open { code.checked_add(inward) } else { code }
 }
 
-fn code_of(written: Str, scale: Scale) -> i128? {
-  words = written.replace("_", "")
-  match scale {
-    :items | :whole_numbers => i128.parse(words) catch _ { return none }
-    :microseconds => i128((try time.parse_duration(words)).micros())
-    :decimal_places(places) => {
-      // A named constant's words have been through a float, so only 15 digits can be trusted.
-      units = (try words.to_float()) * F64(10).powi(places)
-      i128(try units.round().to_int(-999_999_999_999_999, 999_999_999_999_999))
+fn Subject.bounds_in(self, tokens: [Str]) -> Bounds {
+  // Where there's a block, an `and` may belong to the head of an `if` or a `match`.
+  if tokens.any(token => token.starts_with("\{")) { return unbounded }
+
+  var bounds = no_codes
+  for alternative in tokens.split_where(token => token == "or") {
+    var of_all = unbounded
+    for term in alternative.split_where(token => token == "and") {
+      of_all = of_all.overlap(@bounds_in_term(term))
     }
+
+    bounds = bounds.span(of_all)
   }
+
+  bounds
+}
+
+// A term has no `and` or `or`, except inside brackets.
+fn Subject.bounds_in_term(self, tokens: [Str]) -> Bounds {
+  if inside_parentheses(tokens) is some(inner) { return @bounds_in(inner) }
+  if tokens.has("not") { return unbounded }
+  if tokens is [_, "is", ..] and @is_named_by(tokens[..1]) {
+    return @bounds_of_pattern(tokens[2..])
+  }
+
+  unbounded
+}
+
+fn Subject.is_named_by(self, tokens: [Str]) -> Bool {
+  tokens is [word] and word.trim_prefix("@") == @name
+}
+
+fn Subject.bounds_of_pattern(self, tokens: [Str]) -> Bounds {
+  var bounds = no_codes
+  for choice in tokens.split_where(token => token == "|") {
+    bounds = bounds.span(@bounds_of_choice(choice))
+  }
+
+  bounds
+}
+
+fn Subject.bounds_of_choice(self, tokens: [Str]) -> Bounds {
+  // A missing value has no code.
+  if tokens is ["none"] { return no_codes }
+
+  inner = inside_parentheses(if tokens is ["some", _] { tokens[1..] } else { tokens })
+  if inner is some(pattern) { return @bounds_of_pattern(pattern) }
+
+  dots = tokens.find_where(token => token is ".." | "..=")
+    else return @at_least(tokens, false).overlap(@at_most(tokens, false))
+  @at_least(tokens[..dots], false).overlap(@at_most(tokens[dots + 1..], tokens[dots] == ".."))
+}
+
+fn Subject.at_least(self, literal: [Str], is_open: Bool) -> Bounds {
+  code = code_of_literal(literal, @scale) else return unbounded
+  Bounds { ..unbounded, low: code.checked_add(Int(is_open)) else return no_codes }
+}
+
+fn Subject.at_most(self, literal: [Str], is_open: Bool) -> Bounds {
+  code = code_of_literal(literal, @scale) else return unbounded
+  Bounds { ..unbounded, high: code.checked_sub(Int(is_open)) else return no_codes }
 }

@@ -1,0 +1,49 @@
+// Reads a number that's written in a condition as one of a field's codes.
+
+import time
+
+// What a field's codes count.
+pub type Scale = items | whole_numbers | decimal_places(Int) | microseconds
+
+// Returns the code of a literal and its sign, or none if the tokens are anything else.
+pub fn code_of_literal(tokens: [Str], scale: Scale) -> i128? {
+  match tokens {
+    ["-", literal] => code_of_words("-{try words_of(literal)}", scale)
+    [literal] => code_of_words(try words_of(literal), scale)
+    else => none
+  }
+}
+
+// Returns the code of a number in base 10, or of a duration.
+pub fn code_of_words(written: Str, scale: Scale) -> i128? {
+  words = written.replace("_", "")
+  match scale {
+    :items | :whole_numbers => i128.parse(words) catch _ { return none }
+    :microseconds => i128((try time.parse_duration(words)).micros())
+    :decimal_places(places) => {
+      // A named constant's words have been through a float, so only 15 digits can be trusted.
+      units = (try words.to_float()) * F64(10).powi(places)
+      i128(try units.round().to_int(-999_999_999_999_999, 999_999_999_999_999))
+    }
+  }
+}
+
+// Writes a character, or a number in another base, in base 10.
+fn words_of(literal: Str) -> Text? {
+  if literal.char_list() is ['\'', c, '\''] { return "{Int(c)}" }
+  if not (try literal.get(0)).is_digit() { return none }
+
+  radix = match literal.first_bytes(2) {
+    "0x" => 16
+    "0o" => 8
+    "0b" => 2
+    else => return literal
+  }
+
+  var number: i128 = 0
+  for c in literal[2..].replace("_", "").chars {
+    number = try (try number.checked_mul(radix)).checked_add(try c.to_digit(radix))
+  }
+
+  "{number}"
+}
