@@ -80,13 +80,48 @@ fn Subject.bounds_in(self, tokens: [Str]) -> Bounds {
 // A term has no `and` or `or`, except inside brackets.
 fn Subject.bounds_in_term(self, tokens: [Str]) -> Bounds {
   if inside_parentheses(tokens) is some(inner) { return @bounds_in(inner) }
-  if tokens.has("not") { return unbounded }
-  if tokens is [_, "is", ..] and @is_named_by(tokens[..1]) {
-    return @bounds_of_pattern(tokens[2..])
+  if tokens is ["not", method, "()"] and @is_emptiness_test(method) {
+    return @at_least(["1"], false)
   }
 
-  unbounded
+  if tokens.has("not") { return unbounded }
+
+  at = tokens.find("is") else return @bounds_of_chain(tokens)
+  if @is_named_by(tokens[..at]) { @bounds_of_pattern(tokens[at + 1..]) } else { unbounded }
 }
+
+fn Subject.is_emptiness_test(self, method: Str) -> Bool {
+  @scale is :items
+    and method.strip_suffix(".is_empty") is some(owner)
+    and @is_named_by(["{owner}.size"])
+}
+
+// In a chain such as `0 <= start < end <= 100`, each literal limits every other link.
+fn Subject.bounds_of_chain(self, tokens: [Str]) -> Bounds {
+  var links = tokens.split_where(is_comparison), signs = tokens.filter(is_comparison)
+  if signs.any(sign => sign is ">" | ">=") {
+    // With signs that face both ways, it's a list of types, as in `limit<4>()`.
+    if signs.any(sign => sign is "<" | "<=") { return unbounded }
+    links.reverse()
+    signs.reverse()
+  }
+
+  var bounds = unbounded
+  for at, link in links {
+    if not @is_named_by(link) { continue }
+    for other_at, other in links {
+      between = signs[min(at, other_at)..max(at, other_at)]
+      is_open = between.any(sign => sign is "<" | ">")
+      is_equal = between.all(sign => sign == "==")
+      if other_at < at or is_equal { bounds = bounds.overlap(@at_least(other, is_open)) }
+      if other_at > at or is_equal { bounds = bounds.overlap(@at_most(other, is_open)) }
+    }
+  }
+
+  bounds
+}
+
+fn is_comparison(token: Str) -> Bool { token is "<" | "<=" | "==" | ">=" | ">" }
 
 fn Subject.is_named_by(self, tokens: [Str]) -> Bool {
   tokens is [word] and word.trim_prefix("@") == @name
