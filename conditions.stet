@@ -25,6 +25,15 @@ pub fn conditions_on_field(name: Str, rules: [Rule]) -> List<Condition> {
   rules.map(rule => Condition { name, source: rule.source, range: range_on(name, rule) })
 }
 
+// Returns the conditions on a record as conditions on one of its parts, which they call `it.step`.
+pub fn conditions_on_inner(step: Str, conditions: [Condition]) -> List<Condition> {
+  conditions.map(outer => Condition {
+    name: "{outer.name}.{step}",
+    source: outer.source,
+    range: none,
+  })
+}
+
 fn range_on(part: Str, rule: Rule) -> Range? {
   range = try rule.range
   if range.part == part { range } else { none }

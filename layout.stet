@@ -31,7 +31,11 @@ pub fn Layout.add_parent<E>(
 }
 
 // A part that has no name, as in a tuple, goes by its position.
+pub fn part_step(name: Str, index: Int) -> Text {
+  if name.is_empty() { "{index}" } else { name }
+}
+
 pub fn part_path(parent: Str, name: Str, index: Int) -> Text {
-  step = if name.is_empty() { "{index}" } else { Text(name) }
+  step = part_step(name, index)
   if parent.is_empty() { step } else { "{parent}.{step}" }
 }

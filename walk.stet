@@ -6,8 +6,10 @@ import big
 import time
 import type_parts { Array, Optional, Read, Refused, Slice }
 import ./bounds { Bounds, unbounded }
-import ./conditions { Condition, allowed_by, conditions_on_field, conditions_on_whole }
-import ./layout { Layout, part_path }
+import ./conditions {
+  Condition, allowed_by, conditions_on_field, conditions_on_inner, conditions_on_whole,
+}
+import ./layout { Layout, part_path, part_step }
 import ./tally { Tally }
 import ./values { float_code, sortable_number }
 
@@ -110,12 +112,13 @@ every variant of Profiled is Profiled {
 }
 
 every record of Profiled is Profiled {
-  fn describe(edit layout: Layout, path: Str, _: [Condition]) {
+  fn describe(edit layout: Layout, path: Str, conditions: [Condition]) {
     if Self.facts.nests { fail endless_paths(Self.facts.name) }
 
     layout.add_parent(path, :record, unbounded, (edit inner) => {
       for part<F> in Self {
         on_part = conditions_on_field(part.name, Self.facts.rules)
+          + conditions_on_inner(part_step(part.name, part.index), conditions)
         F.describe(edit inner, part_path(path, part.name, part.index), on_part)
       }
     })

@@ -90,3 +90,30 @@ test "a quantile gives back the value that was added" (row: Integers) {
     :bool(row.flag),
   ]
 }
+
+data Person { age: Int, size: Int, pets: List<Text> }
+type Adult = Person where 18 <= it.age <= 120
+
+data Outer {
+  adult: Adult?,
+  anyone: Person,
+  small: Box<Person>,
+  point: (Int, Int) where it.1 is 0..10,
+  crowd: List<Person> where it.size <= 2,
+} where 1 <= small.size <= 3 and small.pets.size < 2
+
+fn outer_bits(path: Str) -> Int? { bits<Outer>(path) }
+
+// A type may declare the range of a field that's deeper inside it.
+test outer_bits {
+  "adult.age"    => 103
+  "adult.size"   => none
+  "anyone.age"   => none
+  "anyone.size"  => none
+  "small.size"   => 3
+  "small.pets"   => 2
+  "point.0"      => none
+  "point.1"      => 10
+  "crowd"        => 3
+  "crowd[].size" => none
+}
