@@ -5,8 +5,14 @@ import siphash
 // The bytes are private, so a key can't be printed or written out by mistake.
 pub type HashKey { bytes: [u8; 16] }
 
+internal spec fn HashKey.is_made_of(self, bytes: [u8]) -> Bool { @bytes[..] == bytes }
+
 // The bytes have to be random, and kept secret.
-pub fn HashKey.from_bytes(bytes: [u8; 16]) -> HashKey { HashKey { bytes } }
+pub fn HashKey.from_bytes(bytes: [u8; 16]) -> HashKey {
+  claim result.is_made_of(bytes)
+
+  HashKey { bytes }
+}
 
 internal fn HashKey.hash_number(self, number: i128) -> u64 {
   low = u64.wrap(number)

@@ -42,6 +42,8 @@ fn columns_of<R: Profiled>() -> List<Column> {
 
 // Makes a random key. Profiles can only be merged if they share one.
 pub fn new_key() -> HashKey uses Random.bytes {
+  claim any Random.bytes(_) returned drawn { result.is_made_of(drawn) }
+
   var bytes: [u8; 16] = [0; 16]
   for at, byte in Random.bytes(16) { bytes[at] = byte }
   HashKey.from_bytes(bytes)

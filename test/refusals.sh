@@ -36,3 +36,7 @@ fn main() {
   orders.merge(Profile<Refund>.new(key))
 }
 END
+
+expect_refusal 'not-printable' <<'END'
+fn main() { Console.print("{profiles.new_key()}") }
+END

@@ -26,3 +26,10 @@ test "values that are crafted against one key don't skew the count under another
   expect texts.size > 100 and estimate(texts, known) == 1
   expect (estimate(texts, key) - texts.size).abs() < texts.size / 3
 }
+
+test "long texts that differ only at their start, or only at their end, are told apart" {
+  filler = "https://example.com/".repeat(20)
+  is_at_end = each(true, false)
+  urls = List.filled_by(1000, page => if is_at_end { "{filler}{page}" } else { "{page}{filler}" })
+  expect (estimate(urls, key) - 1000).abs() < 1000 / 3
+}
