@@ -1,4 +1,4 @@
-import profiles
+import profiles { Profile, Profiled }
 import ./helpers { counts, field_at, key, paths }
 
 data Line { sku: Text, units: Int? }
@@ -81,7 +81,53 @@ test "a range of sizes is for the collection, and not for its items" {
   expect field_at(profile, "digits").bitmap_size() == 3
   expect field_at(profile, "digits[]").bitmap_size() is none
 
-  others = profiles.Profile<Others>.new(key)
+  others = Profile<Others>.new(key)
   expect field_at(others, "tags").bitmap_size() == 6
   expect field_at(others, "corner").bitmap_size() == 1
+}
+
+data Bounded {
+  list: List<u8> where 1 <= it.size <= 9,
+  slice: [u8],
+  queue: Deque<u8> where 1 <= it.size <= 7,
+  set: Set<u8> where 1 <= it.size <= 6,
+  map: Map<u8, u8> where 1 <= it.size <= 5,
+} where 1 <= slice.size <= 8
+
+test "each kind of collection has its declared range of sizes" {
+  profile = Profile<Bounded>.new(key)
+  expect ["list", "slice", "queue", "set", "map"].map(path => field_at(profile, path).bitmap_size())
+    == [9, 8, 7, 6, 5]
+}
+
+// Says whether this one collection's profile has its size, and just these items at the path.
+fn is_recorded<C: Profiled + Copy>(collection: C, items_path: Str, items: [u8]) -> Bool {
+  profile = profiles.of([collection], key)
+  field = field_at(profile, items_path)
+  counts(profile, "") == (1, 0)
+    and field_at(profile, "").quantile(1) == :integer(items.size)
+    and counts(profile, items_path) == (items.size, 0)
+    and field.distinct() == :exact(Set.of(items).size)
+    and field.quantile(0) == items.min().map(item => profiles.Value.integer(item))
+    and field.quantile(1) == items.max().map(item => profiles.Value.integer(item))
+}
+
+test "each kind of collection records its size and all of its items" (
+  items: List<u8>,
+  array: [u8; 3],
+) {
+  expect is_recorded(items, "[]", items)
+  expect is_recorded<[u8]>(items, "[]", items)
+  expect is_recorded(array, "[]", array)
+
+  var queue = Deque<u8>()
+  for item in items { queue.push_front(item) }
+  expect is_recorded(queue, "[]", items)
+
+  set = Set.of(items)
+  expect is_recorded(set, "[]", set.keys())
+
+  map = Map.of(items, item => (item, item / 2))
+  expect is_recorded(map, "[key]", map.keys())
+  expect is_recorded(map, "[value]", map.values())
 }

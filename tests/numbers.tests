@@ -38,6 +38,18 @@ test "NaN is missing, the two zeros are one value, and infinity is a value" {
   expect field_at(profile, "value").quantile(0.5) == :float(-2.5)
 }
 
+test "a NaN of either width is missing, and any other float is present" (
+  wide: List<F64>,
+  narrow: List<F32>,
+) {
+  wide_nans = wide.count(number => number.is_nan())
+  expect counts(profiles.of(wide + [F64.nan()], key), "") == (wide.size - wide_nans, wide_nans + 1)
+
+  narrow_nans = narrow.count(number => number.is_nan())
+  expect counts(profiles.of(narrow + [F32.nan()], key), "")
+    == (narrow.size - narrow_nans, narrow_nans + 1)
+}
+
 const tiny = 0.0000001
 
 // As a float, this is 90071992547409.94.

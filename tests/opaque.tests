@@ -3,6 +3,7 @@ import big
 import profiles { Profiled, Value }
 import sorted { SortedMap }
 import time { Date, NanoDuration, Timestamp, YearMonth }
+import u128 { U128 }
 import uuid { Uuid }
 import ./helpers { field_at, key, paths }
 
@@ -55,6 +56,8 @@ test "dates and times sort by time" {
 
 test "big integers sort as numbers" {
   expect median([100, -5, 9, 20, -70].map(number => big.Integer.from_int(number))) == :text("9")
+  expect median([100, 9, 20].map(number => big.Nat.from_u64(u64(number)))) == :text("20")
+  expect median([100, 9, 20].map(low => U128 { low: u64(low) })) == :text("20")
 }
 
 expect median(['é', 'a', 'z']) == :text("z")

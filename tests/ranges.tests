@@ -76,8 +76,64 @@ test "the widest bitmap counts every value in its range" {
 
 data Integers { a: i8, b: i16, c: i32, d: Int, e: i128, f: u8, g: u16, h: u32, i: u64, flag: Bool }
 
+test "an integer type's whole range has bits, if the precision has room for it" {
+  widest = Options { precision: 18 }
+  expect Profile<Integers>.new(key, widest).fields().map(field => field.bitmap_size())
+    == [256, 65_536, none, none, none, 256, 65_536, none, none, 2]
+}
+
+// Says whether a type that has just these two values gets two bits, and gives both back.
+fn has_two_bits<R: Profiled>(values: [R], low: i128) -> Bool {
+  field = field_at(profiles.of(values, key), "")
+  field.bitmap_size() == 2
+    and field.distinct() == :exact(2)
+    and field.quantile(0) == :integer(low)
+    and field.quantile(1) == :integer(low + 1)
+}
+
+type LowestI8 = i8 where it <= -0x7f
+type HighestI8 = i8 where it >= 0x7e
+type LowestI16 = i16 where it <= -0x7fff
+type HighestI16 = i16 where it >= 0x7ffe
+type LowestI32 = i32 where it <= -0x7fff_ffff
+type HighestI32 = i32 where it >= 0x7fff_fffe
+type LowestInt = Int where it <= -0x7fff_ffff_ffff_ffff
+type HighestInt = Int where it >= 0x7fff_ffff_ffff_fffe
+type LowestI128 = i128 where it <= -0x7fff_ffff_ffff_ffff_ffff_ffff_ffff_ffff
+type HighestI128 = i128 where it >= 0x7fff_ffff_ffff_ffff_ffff_ffff_ffff_fffe
+type LowestU8 = u8 where it <= 1
+type HighestU8 = u8 where it >= 0xfe
+type LowestU16 = u16 where it <= 1
+type HighestU16 = u16 where it >= 0xfffe
+type LowestU32 = u32 where it <= 1
+type HighestU32 = u32 where it >= 0xffff_fffe
+type LowestU64 = u64 where it <= 1
+type HighestU64 = u64 where it >= 0xffff_ffff_ffff_fffe
+
+test "a range that's declared on one side ends where its integer type does" {
+  expect has_two_bits<LowestI8>([i8.min_value(), i8.min_value() + 1], i8.min_value())
+  expect has_two_bits<HighestI8>([i8.max_value() - 1, i8.max_value()], i8.max_value() - 1)
+  expect has_two_bits<LowestI16>([i16.min_value(), i16.min_value() + 1], i16.min_value())
+  expect has_two_bits<HighestI16>([i16.max_value() - 1, i16.max_value()], i16.max_value() - 1)
+  expect has_two_bits<LowestI32>([i32.min_value(), i32.min_value() + 1], i32.min_value())
+  expect has_two_bits<HighestI32>([i32.max_value() - 1, i32.max_value()], i32.max_value() - 1)
+  expect has_two_bits<LowestInt>([Int.min_value(), Int.min_value() + 1], Int.min_value())
+  expect has_two_bits<HighestInt>([Int.max_value() - 1, Int.max_value()], Int.max_value() - 1)
+  expect has_two_bits<LowestI128>([i128.min_value(), i128.min_value() + 1], i128.min_value())
+  expect has_two_bits<HighestI128>([i128.max_value() - 1, i128.max_value()], i128.max_value() - 1)
+  expect has_two_bits<LowestU8>([u8.min_value(), u8.min_value() + 1], u8.min_value())
+  expect has_two_bits<HighestU8>([u8.max_value() - 1, u8.max_value()], u8.max_value() - 1)
+  expect has_two_bits<LowestU16>([u16.min_value(), u16.min_value() + 1], u16.min_value())
+  expect has_two_bits<HighestU16>([u16.max_value() - 1, u16.max_value()], u16.max_value() - 1)
+  expect has_two_bits<LowestU32>([u32.min_value(), u32.min_value() + 1], u32.min_value())
+  expect has_two_bits<HighestU32>([u32.max_value() - 1, u32.max_value()], u32.max_value() - 1)
+  expect has_two_bits<LowestU64>([u64.min_value(), u64.min_value() + 1], u64.min_value())
+  expect has_two_bits<HighestU64>([u64.max_value() - 1, u64.max_value()], u64.max_value() - 1)
+}
+
 test "a quantile gives back the value that was added" (row: Integers) {
-  expect profiles.of([row], key).fields().filter_map(field => field.quantile(0.5)) == [
+  options = Options { precision: each(14, 16, 17) }
+  expect profiles.of([row], key, options).fields().filter_map(field => field.quantile(0.5)) == [
     :integer(row.a),
     :integer(row.b),
     :integer(row.c),

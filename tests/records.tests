@@ -45,6 +45,13 @@ test "a missing record's fields are missing too" {
   expect counts(profile, "age") == (3, 0)
 }
 
+test "a record that's none still counts as a record" (rows: List<Customer?>) {
+  profile = profiles.of(rows + [none], key)
+  present = rows.count(row => row is not none)
+  expect profile.count() == rows.size + 1
+  expect counts(profile, "age") == (present, rows.size + 1 - present)
+}
+
 test "a path outside the type has no profile" {
   expect profiles.of(customers, key).get(each("", "city", "address.", "Name")) is none
 }

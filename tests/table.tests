@@ -1,5 +1,5 @@
-import profiles
-import ./helpers { key }
+import profiles { Options }
+import ./helpers { field_at, key }
 
 data Sensor { name: Text, fault: Int? }
 data Reading { sensor: Sensor, is_on: Bool, volts: List<F64> }
@@ -20,4 +20,25 @@ test "the table has a row for each path, and no control characters" {
     "volts             1        0        ~1  size 2  size 2           0",
     "volts[]           2        0        ~2  1.5     3.25             0",
   ]
+}
+
+type Millis = Int where 1 <= it <= 1000
+
+data Timing { ms: Millis? }
+
+fn timings() -> List<Timing> {
+  List.filled_by(2007, at => Timing { ms: if at < 2000 { Millis(at / 2 + 1) } else { none } })
+}
+
+test "each column shows what its heading says" {
+  expect profiles.of(timings(), key).table().lines() == [
+    "path  count  missing  distinct  median  p99  rank error",
+    "ms     2000        7      1000  500     990           0",
+  ]
+}
+
+test "the last column is the field's rank error" {
+  profile = profiles.of(timings(), key, Options { quantile_capacity: 16 })
+  error = field_at(profile, "ms").rank_error()
+  expect error > 0 and profile.table().ends_with(" {error}\n")
 }
