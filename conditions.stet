@@ -77,6 +77,7 @@ fn Subject.bounds_in(self, tokens: [Str]) -> Bounds {
   for alternative in tokens.split_where(token => token == "or") {
     var of_all = unbounded
     for term in alternative.split_where(token => token == "and") {
+      // allow(may-not-terminate): it only comes back here with what's inside a pair of parentheses.
       of_all = of_all.overlap(@bounds_in_term(term))
     }
 
@@ -139,6 +140,7 @@ fn Subject.is_named_by(self, tokens: [Str]) -> Bool {
 fn Subject.bounds_of_pattern(self, tokens: [Str]) -> Bounds {
   var bounds = no_codes
   for choice in tokens.split_where(token => token == "|") {
+    // allow(may-not-terminate): it only comes back here with what's inside a pair of parentheses.
     bounds = bounds.span(@bounds_of_choice(choice))
   }
 
