@@ -61,15 +61,29 @@ pub type Field {
   }
 
 // The codes that were added to a field, in order. Only proofs have these, and the texts.
-spec fn Field.codes(self) -> [i128] {
+internal spec fn Field.codes(self) -> [i128] {
   match @summary {
     :narrow_numbers(_, _, quantiles) | :numbers(_, quantiles) => quantiles.added.values
     :counts_only | :texts(_, _) => []
   }
 }
 
-spec fn Field.texts(self) -> [Text] {
+internal spec fn Field.texts(self) -> [Text] {
   if @summary is :texts(_, quantiles) { quantiles.added.values } else { [] }
+}
+
+// Says whether the two profile the same path in the same way.
+internal spec fn Field.is_like(self, other: Field) -> Bool {
+  @path == other.path and @kind == other.kind and @bitmap_size() == other.bitmap_size()
+}
+
+// Says whether this field has all that both of those were given, and nothing else.
+internal spec fn Field.is_merge_of(self, first: Field, second: Field) -> Bool {
+  @is_like(first)
+    and @count == first.count + second.count
+    and @missing == first.missing + second.missing
+    and @codes() == first.codes() + second.codes()
+    and @texts() == first.texts() + second.texts()
 }
 
 // `bounds` has to include every code that the field can have.
@@ -209,16 +223,10 @@ internal fn Field.add_text(edit self, text: Str, key: HashKey) {
 
 // `other` has to be for the same column, with the same key and options.
 internal fn Field.merge(edit self, other: Field) {
-  claim if @summary is not :counts_only {
-    @codes() == (old self).codes() + other.codes()
-      and @texts() == (old self).texts() + other.texts()
-  }
-
-  claim @count == old @count + other.count and @missing == old @missing + other.missing
-  claim @path == old @path and @bitmap_size() == (old self).bitmap_size()
+  claim @is_merge_of(old self, other)
 
   match edit @summary {
-    :counts_only => {}
+    :counts_only => if other.summary is not :counts_only { panic(unlike_fields) }
     :narrow_numbers(low, seen, quantiles) => {
       :narrow_numbers(its_low, more_seen, more_quantiles) = other.summary else panic(unlike_fields)
       if its_low != low { panic(unlike_fields) }

@@ -64,7 +64,14 @@ pub fn Profile.add(edit self, record: R) { record.add_to(edit @tally, 0) }
 
 // Adds another batch's profile to this one. If they weren't made with the same key and options, it
 // fails and changes nothing.
-pub fn Profile.merge(edit self, other: Profile<R>) fails Mismatch { @tally.merge(other.tally) }
+pub fn Profile.merge(edit self, other: Profile<R>) fails Mismatch {
+  claim fails == not other.tally.has_settings(old @tally.key, old @tally.options)
+  claim if fails { identical(self, old self) }
+  claim if succeeds { @tally.is_merge_of(old @tally, other.tally) }
+  claim if succeeds { @count() == (old self).count() + other.count() }
+
+  @tally.merge(other.tally)
+}
 
 // Returns how many records have been added.
 pub fn Profile.count(self) -> Int { @tally.fields[0].count + @tally.fields[0].missing }

@@ -16,13 +16,28 @@ Mismatch is Shown {
 }
 
 pub type Tally {
-  key: HashKey,
-  options: Options,
+  pub readonly key: HashKey,
+  pub readonly options: Options,
   pub readonly fields: List<Field>,
   ends: List<Size>,
 } where ends.size == fields.size
+  claim @fields.size >= 1
+
+pub spec fn Tally.has_settings(self, key: HashKey, options: Options) -> Bool {
+  @key == key and @options == options
+}
+
+// Says whether each field has all that the two tallies' fields were given, and nothing else.
+pub spec fn Tally.is_merge_of(self, first: Tally, second: Tally) -> Bool {
+  @has_settings(first.key, first.options)
+    and @ends == first.ends
+    and @fields.size == first.fields.size == second.fields.size
+    and every at, field in @fields { field.is_merge_of(first.fields[at], second.fields[at]) }
+}
 
 pub fn Tally.new(columns: [Column], key: HashKey, options: Options) -> Tally {
+  require not columns.is_empty()
+
   fields = columns.map(column => Field.new(column.path, column.kind, column.bounds, options))
   Tally { key, options, fields, ends: columns.map(column => column.end) }
 }
@@ -48,16 +63,9 @@ pub fn Tally.add_missing(edit self, at: Size) {
 // `other` has to have the same columns.
 pub fn Tally.merge(edit self, other: Tally) fails Mismatch {
   require other.fields.size == @fields.size
-  claim fails == (other.key != old @key or other.options != old @options)
+  claim fails == not (old self).has_settings(other.key, other.options)
   claim if fails { identical(self, old self) }
-  claim if succeeds {
-    @fields.size == other.fields.size and every at, field in @fields {
-      before = (old @fields)[at]
-      field.path == before.path
-        and field.count == before.count + other.fields[at].count
-        and field.missing == before.missing + other.fields[at].missing
-    }
-  }
+  claim if succeeds { @is_merge_of(old self, other) }
 
   // Under two keys, a value that's in both batches would count twice.
   if other.key != @key { fail :different_keys }
