@@ -72,9 +72,22 @@ internal spec fn Field.texts(self) -> [Text] {
   if @summary is :texts(_, quantiles) { quantiles.added.values } else { [] }
 }
 
+internal spec fn Field.is_empty(self) -> Bool {
+  @count == 0 and @missing == 0 and @codes().size == 0 and @texts().size == 0
+}
+
 // Says whether the two profile the same path in the same way.
 internal spec fn Field.is_like(self, other: Field) -> Bool {
   @path == other.path and @kind == other.kind and @bitmap_size() == other.bitmap_size()
+}
+
+// Says whether this field still has all that it had earlier.
+internal spec fn Field.grew_from(self, earlier: Field) -> Bool {
+  @is_like(earlier)
+    and @count >= earlier.count
+    and @missing >= earlier.missing
+    and earlier.codes().is_prefix_of(@codes())
+    and earlier.texts().is_prefix_of(@texts())
 }
 
 // Says whether this field has all that both of those were given, and nothing else.
@@ -88,7 +101,7 @@ internal spec fn Field.is_merge_of(self, first: Field, second: Field) -> Bool {
 
 // `bounds` has to include every code that the field can have.
 internal fn Field.new(take path: Text, take kind: Kind, bounds: Bounds, options: Options) -> Field {
-  claim result.count == 0 and result.missing == 0
+  claim result.path == old path and result.kind == old kind and result.is_empty()
 
   // A field has a bitmap just when it has fewer codes than a sketch has registers.
   claim {
@@ -183,10 +196,16 @@ fn rank_of(fraction: Fraction, count: Size) -> Int {
   max(1, Int((i128(fraction.units) * count + billion - 1) / billion))
 }
 
-internal fn Field.add_missing(edit self) { @missing += 1 }
+internal fn Field.add_missing(edit self) {
+  claim identical(self, Field { ..old self, missing: @missing }) and @missing == old @missing + 1
+
+  @missing += 1
+}
 
 internal fn Field.add_record(edit self) {
   require @summary is :counts_only
+  claim @count == old @count + 1 and @missing == old @missing
+  claim @grew_from(old self)
 
   @count += 1
 }
@@ -194,7 +213,7 @@ internal fn Field.add_record(edit self) {
 internal fn Field.add_code(edit self, code: i128, key: HashKey) {
   claim @codes() == (old self).codes() + [code]
   claim @count == old @count + 1 and @missing == old @missing
-  claim @bitmap_size() == (old self).bitmap_size()
+  claim @is_like(old self) and @texts() == (old self).texts()
 
   match edit @summary {
     :narrow_numbers(low, seen, quantiles) => {
@@ -214,6 +233,7 @@ internal fn Field.add_code(edit self, code: i128, key: HashKey) {
 internal fn Field.add_text(edit self, text: Str, key: HashKey) {
   claim @texts() == (old self).texts() + [text]
   claim @count == old @count + 1 and @missing == old @missing
+  claim @is_like(old self) and @codes() == (old self).codes()
 
   :texts(sketch, quantiles) = edit @summary else panic("this kind of field has no texts")
   sketch.add(key.hash_text(text))

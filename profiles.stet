@@ -30,6 +30,9 @@ pub trait Profiled = walk.Profiled
 
 // The profile of a batch of records, with a Field for each field path in R.
 pub type Profile<R: Profiled> { tally: Tally }
+  // It has a field for each of R's columns, and no others.
+  claim @tally.fields.size == columns<R>.size
+  claim every at, field in @tally.fields { field.path == columns<R>[at].path }
 
 // A type's paths are worked out once, when the program is built.
 const columns<R: Profiled>: List<Column> = columns_of<R>()
@@ -51,16 +54,32 @@ pub fn new_key() -> HashKey uses Random.bytes {
 
 // Returns the profile of these records, to which more can be added.
 pub fn of<R: Profiled>(records: [R], key: HashKey, options: Options = Options {}) -> Profile<R> {
+  claim result.count() == records.size
+  claim result.tally.has_settings(key, options)
+
   var profile = Profile<R>.new(key, options)
-  for record in records { profile.add(record) }
+  for done, record in records {
+    invariant profile.count() == done and profile.tally.has_settings(key, options)
+
+    profile.add(record)
+  }
+
   profile
 }
 
 pub fn Profile.new(key: HashKey, options: Options = Options {}) -> Profile<R> {
+  claim result.tally.has_settings(key, options)
+  claim every field in result.tally.fields { field.is_empty() }
+
   Profile { tally: Tally.new(columns<R>, key, options) }
 }
 
-pub fn Profile.add(edit self, record: R) { record.add_to(edit @tally, 0) }
+pub fn Profile.add(edit self, record: R) {
+  claim @count() == (old self).count() + 1
+  claim @tally.grew_from(old @tally, 0)
+
+  record.add_to(edit @tally, 0)
+}
 
 // Adds another batch's profile to this one. If they weren't made with the same key and options, it
 // fails and changes nothing.

@@ -22,6 +22,7 @@ pub trait Profiled reads {
 
   // Counts this value in the column at `at`, and its parts in those that follow.
   internal add_to(self, edit tally: Tally, at: Size)
+    claim tally.has_one_more(old tally, at)
 
   else "To profile the record that holds it, skip that field, as in `Order is Profiled \{ may read; skip link }`."
 }
