@@ -76,6 +76,14 @@ internal spec fn Field.is_empty(self) -> Bool {
   @count == 0 and @missing == 0 and @codes().size == 0 and @texts().size == 0
 }
 
+// A field has a bitmap just when it has fewer codes than a sketch has registers.
+internal spec fn Field.has_bitmap_for(self, bounds: Bounds, options: Options) -> Bool {
+  size = max(bounds.high - bounds.low + 1, 0)
+  has_codes = @kind is not (:record | :text | :number_as_text)
+  is_narrow = has_codes and size < 1 << options.precision
+  if @bitmap_size() is some(bits) { is_narrow and bits == size } else { not is_narrow }
+}
+
 // Says whether the two profile the same path in the same way.
 internal spec fn Field.is_like(self, other: Field) -> Bool {
   @path == other.path and @kind == other.kind and @bitmap_size() == other.bitmap_size()
@@ -102,14 +110,7 @@ internal spec fn Field.is_merge_of(self, first: Field, second: Field) -> Bool {
 // `bounds` has to include every code that the field can have.
 internal fn Field.new(take path: Text, take kind: Kind, bounds: Bounds, options: Options) -> Field {
   claim result.path == old path and result.kind == old kind and result.is_empty()
-
-  // A field has a bitmap just when it has fewer codes than a sketch has registers.
-  claim {
-    size = max(bounds.high - bounds.low + 1, 0)
-    has_codes = result.kind is not (:record | :text | :number_as_text)
-    is_narrow = has_codes and size < 1 << options.precision
-    if result.bitmap_size() is some(bits) { is_narrow and bits == size } else { not is_narrow }
-  }
+  claim result.has_bitmap_for(bounds, options)
 
   Options { precision, quantile_capacity } = options
   summary: Summary = if kind is :record {

@@ -30,9 +30,8 @@ pub trait Profiled = walk.Profiled
 
 // The profile of a batch of records, with a Field for each field path in R.
 pub type Profile<R: Profiled> { tally: Tally }
-  // It has a field for each of R's columns, and no others.
-  claim @tally.fields.size == columns<R>.size
-  claim every at, field in @tally.fields { field.path == columns<R>[at].path }
+  // It has a field for each of R's columns and no others, with a bitmap if the column is narrow.
+  claim @tally.has_columns(columns<R>)
 
 // A type's paths are worked out once, when the program is built.
 const columns<R: Profiled>: List<Column> = columns_of<R>()

@@ -27,6 +27,16 @@ pub spec fn Tally.has_settings(self, key: HashKey, options: Options) -> Bool {
   @key == key and @options == options
 }
 
+pub spec fn Tally.has_columns(self, columns: [Column]) -> Bool {
+  @fields.size == columns.size and every at, column in columns {
+    field = @fields[at]
+    field.path == column.path
+      and field.kind == column.kind
+      and field.has_bitmap_for(column.bounds, @options)
+      and @ends[at] == column.end
+  }
+}
+
 // Says whether each field has all that the two tallies' fields were given, and nothing else.
 pub spec fn Tally.is_merge_of(self, first: Tally, second: Tally) -> Bool {
   @has_settings(first.key, first.options)
@@ -58,12 +68,25 @@ pub spec fn Tally.grew_from(self, earlier: Tally, start: Int) -> Bool {
     }
 }
 
+spec fn Tally.differs_only_at(self, earlier: Tally, at: Size) -> Bool {
+  identical(@fields, earlier.fields.with_item_at(at, @fields[at]))
+}
+
+// Says whether no column has gained a value that's present, and none from `end` on a missing one.
+spec fn Tally.gained_only_missing(self, earlier: Tally, end: Size) -> Bool {
+  @fields.size == earlier.fields.size and every at, field in @fields {
+    before = earlier.fields[at]
+    field.count == before.count
+      and field.codes() == before.codes()
+      and field.texts() == before.texts()
+      and (at < end or field.missing == before.missing)
+  }
+}
+
 pub fn Tally.new(columns: [Column], key: HashKey, options: Options) -> Tally {
   require not columns.is_empty() and every at, column in columns { at < column.end }
-  claim result.has_settings(key, options) and result.fields.size == columns.size
-  claim every at, field in result.fields {
-    field.path == columns[at].path and field.kind == columns[at].kind and field.is_empty()
-  }
+  claim result.has_settings(key, options) and result.has_columns(columns)
+  claim every field in result.fields { field.is_empty() }
 
   fields = columns.map(column => Field.new(column.path, column.kind, column.bounds, options))
   Tally { key, options, fields, ends: columns.map(column => column.end) }
@@ -77,30 +100,36 @@ pub fn Tally.after(self, at: Size) -> Size {
 }
 
 pub fn Tally.add_record(edit self, at: Size) {
-  claim @has_one_more(old self, at)
+  claim @has_one_more(old self, at) and @differs_only_at(old self, at)
+  claim @fields[at].missing == (old @fields)[at].missing
 
   @fields[at].add_record()
 }
 
 pub fn Tally.add_code(edit self, at: Size, code: i128) {
-  claim @has_one_more(old self, at)
+  claim @has_one_more(old self, at) and @differs_only_at(old self, at)
+  claim @fields[at].codes() == (old @fields)[at].codes() + [code]
+  claim @fields[at].missing == (old @fields)[at].missing
 
   @fields[at].add_code(code, @key)
 }
 
 pub fn Tally.add_text(edit self, at: Size, text: Str) {
-  claim @has_one_more(old self, at)
+  claim @has_one_more(old self, at) and @differs_only_at(old self, at)
+  claim @fields[at].texts() == (old @fields)[at].texts() + [text]
+  claim @fields[at].missing == (old @fields)[at].missing
 
   @fields[at].add_text(text, @key)
 }
 
 // When a record is missing, so is each of its fields. A missing list has no items to be missing.
 pub fn Tally.add_missing(edit self, at: Size) {
-  claim @has_one_more(old self, at)
+  require at < @fields.size
+  claim @has_one_more(old self, at) and @gained_only_missing(old self, @ends[at])
 
   var inner = at
   while inner < @ends[at] {
-    invariant inner >= at
+    invariant inner >= at and @gained_only_missing(old self, @ends[at])
     invariant if inner == at { identical(self, old self) } else { @has_one_more(old self, at) }
 
     @fields[inner].add_missing()
