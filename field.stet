@@ -1,5 +1,7 @@
 // The profile of one field.
 
+part proofs/field
+
 import ./bitmap { Bitmap }
 import ./bounds { Bounds }
 import ./hash_key { HashKey }
@@ -126,6 +128,13 @@ internal fn Field.new(take path: Text, take kind: Kind, bounds: Bounds, options:
   Field { path, kind, summary }
 }
 
+// Counts each code the first time that it appears.
+internal spec fn distinct_count(codes: [i128]) -> Int {
+  last = codes.last() else return 0
+  earlier = codes[..codes.size - 1]
+  distinct_count(earlier) + if earlier.has(last) { 0 } else { 1 }
+}
+
 // Returns how many different values were present, or none for a nested record.
 pub fn Field.distinct(self) -> DistinctCount? {
   claim if @summary is :narrow_numbers(low, seen, _) {
@@ -135,9 +144,15 @@ pub fn Field.distinct(self) -> DistinctCount? {
     result is not some(:exact(_))
   }
 
+  claim if result is some(:exact(count)) { count == distinct_count(@codes()) }
+  claim if result is some(:estimate(count)) { 0 <= count <= @count }
+
   match @summary {
     :counts_only => none
-    :narrow_numbers(_, seen, _) => :exact(seen.count())
+    :narrow_numbers(low, seen, _) => {
+      proof positions_count_distinct(@codes(), low, seen.size)
+      :exact(seen.count())
+    }
     :numbers(sketch, _) | :texts(sketch, _) =>
       // An estimate can overshoot, but there can't be more distinct values than values.
       :estimate(sketch.estimate().round().to_int_clamped(0, @count))
