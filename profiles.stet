@@ -42,6 +42,10 @@ fn columns_of<R: Profiled>() -> List<Column> {
   layout.columns
 }
 
+internal spec fn Profile.has_settings(self, key: HashKey, options: Options) -> Bool {
+  @tally.has_settings(key, options)
+}
+
 // Makes a random key. Profiles can only be merged if they share one.
 pub fn new_key() -> HashKey uses Random.bytes {
   claim any Random.bytes(_) returned drawn { result.is_made_of(drawn) }
@@ -54,11 +58,11 @@ pub fn new_key() -> HashKey uses Random.bytes {
 // Returns the profile of these records, to which more can be added.
 pub fn of<R: Profiled>(records: [R], key: HashKey, options: Options = Options {}) -> Profile<R> {
   claim result.count() == records.size
-  claim result.tally.has_settings(key, options)
+  claim result.has_settings(key, options)
 
   var profile = Profile<R>.new(key, options)
   for done, record in records {
-    invariant profile.count() == done and profile.tally.has_settings(key, options)
+    invariant profile.count() == done and profile.has_settings(key, options)
 
     profile.add(record)
   }
@@ -67,7 +71,7 @@ pub fn of<R: Profiled>(records: [R], key: HashKey, options: Options = Options {}
 }
 
 pub fn Profile.new(key: HashKey, options: Options = Options {}) -> Profile<R> {
-  claim result.tally.has_settings(key, options)
+  claim result.has_settings(key, options)
   claim every field in result.tally.fields { field.is_empty() }
 
   Profile { tally: Tally.new(columns<R>, key, options) }
@@ -83,7 +87,7 @@ pub fn Profile.add(edit self, record: R) {
 // Adds another batch's profile to this one. If they weren't made with the same key and options, it
 // fails and changes nothing.
 pub fn Profile.merge(edit self, other: Profile<R>) fails Mismatch {
-  claim fails == not other.tally.has_settings(old @tally.key, old @tally.options)
+  claim fails == not other.has_settings(old @tally.key, old @tally.options)
   claim if fails { identical(self, old self) }
   claim if succeeds { @tally.is_merge_of(old @tally, other.tally) }
   claim if succeeds { @count() == (old self).count() + other.count() }
