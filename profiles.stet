@@ -61,11 +61,7 @@ pub fn of<R: Profiled>(records: [R], key: HashKey, options: Options = Options {}
   claim result.has_settings(key, options)
 
   var profile = Profile<R>.new(key, options)
-  for done, record in records {
-    invariant profile.count() == done and profile.has_settings(key, options)
-
-    profile.add(record)
-  }
+  for record in records { profile.add(record) }
 
   profile
 }

@@ -129,7 +129,6 @@ pub fn Tally.add_missing(edit self, at: Size) {
 
   var inner = at
   while inner < @ends[at] {
-    invariant inner >= at and @gained_only_missing(old self, @ends[at])
     invariant if inner == at { identical(self, old self) } else { @has_one_more(old self, at) }
 
     @fields[inner].add_missing()

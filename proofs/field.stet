@@ -14,7 +14,6 @@ proof fn positions_count_distinct(codes: [i128], low: i128, size: Size) {
     earlier = codes[..codes.size - 1]
     positions_count_distinct(earlier, low, size)
     one_more_code(earlier, last, low, size)
-    prove codes == earlier + [last]
   }
 }
 
