@@ -55,3 +55,21 @@ test "an estimate is never more than the count" {
     expect field.distinct() is some(:estimate(estimate)) and 1 <= estimate <= field.count
   }
 }
+
+// README.md gives these, and what they mean for the errors.
+expect Options {} == Options { precision: 14, quantile_capacity: 2048 }
+
+test "every sketch is as large as the options say" {
+  options = Options { precision: each(4, 18), quantile_capacity: each(2, 5000) }
+  (precision, capacity) = (options.precision, options.quantile_capacity)
+
+  expect Field.new("n", :integer, unbounded, options).summary is :numbers(sketch, quantiles)
+    and sketch.precision == precision
+    and quantiles.capacity == capacity
+  expect Field.new("t", :text, unbounded, options).summary is :texts(text_sketch, texts)
+    and text_sketch.precision == precision
+    and texts.capacity == capacity
+  expect Field.new("b", :bool, Bounds { low: 0, high: 1 }, options).summary
+      is :narrow_numbers(_, _, flags)
+    and flags.capacity == capacity
+}

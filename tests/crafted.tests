@@ -33,3 +33,17 @@ test "long texts that differ only at their start, or only at their end, are told
   urls = List.filled_by(1000, page => if is_at_end { "{filler}{page}" } else { "{page}{filler}" })
   expect (estimate(urls, key) - 1000).abs() < 1000 / 3
 }
+
+test "values that are nearly the same are kept apart, and kept whole" {
+  long = "a".repeat(70_000)
+  texts: List<Text> = [" a", "A", "a", "a ", long, "{long}b"]
+  owned = field_at(profiles.of(texts, key), "")
+  borrowed = field_at(profiles.of(texts.map(text => text[..]), key), "")
+  for field in [owned, borrowed] {
+    expect field.distinct() == :estimate(6)
+    expect field.quantile(0) == :text(" a") and field.quantile(1) == :text("{long}b")
+  }
+
+  numbers: List<i128> = [5, -5, 5 + (1 << 32), 5 + (1 << 64), 5 + (1 << 126)]
+  expect field_at(profiles.of(numbers, key), "").distinct() == :estimate(5)
+}

@@ -173,3 +173,15 @@ test outer_bits {
   "crowd"        => 3
   "crowd[].size" => none
 }
+
+data Neighbors { day: Int, days: Int, day_part: Int, tags: List<Int>, notes: List<Int> }
+  where 1 <= days <= 7, day_part is 0..4, not tags.is_empty() and notes.size <= 3
+
+test "a condition on one field doesn't limit another, even one with a similar name" {
+  expect ["day", "days", "day_part", "tags", "notes"].map(path => bits<Neighbors>(path))
+    == [none, 7, 4, none, 4]
+}
+
+data Lent { person: read Person } where person.age is 0..150
+
+expect bits<Lent>("person.age") == 150
