@@ -3,7 +3,8 @@
 ## Open questions
 - **Do nested records and lists get profiles of their own?** SPEC.md gives every field path a profile, but sketches only to numbers and text. Here a nested record gets one with just its counts, and a list gets one of its sizes.
 - **What is a quantile of text?** Here it's by the texts' byte order, and not by their lengths.
-- **Which declared ranges count?** A type's facts only give a range for a condition that does nothing but bound one field. Any other, such as `it is 1..=12`, or two fields' bounds joined by `and`, isn't seen, so that field gets a sketch although its range is narrow.
+- **Which declared ranges count?** README.md lists the forms that are seen. Rule 3 still fails for a narrow range in any other, which gets a sketch. The likeliest is a named constant in a pattern or beside another test, as in `1 <= a <= top and 1 <= b <= top`, since the compiler gives only that constant's name. Others are a range in a function or a closure, under `not`, or in a type's `claim`, and a condition that has a block, or a raw, multi-line or interpolated string.
+- **May whoever sends the feed see its estimates?** Here it's taken that they can't. Someone who can have many batches profiled under one key, and read the estimates, can find values that collide without knowing that key, which breaks rule 6.
 - **What about a type that contains itself?** It has endless field paths, so they can't each have a profile. It's refused when the program is built, unless it skips the field that leads back to it.
 - **Do shards run in separate processes?** SPEC.md doesn't ask for a saved form, so profiles merge only within one program.
 
@@ -22,6 +23,7 @@
 - A variant's cases are ordered as they're declared. A case that holds one unnamed value has it at `payment.card`, and several at `payment.split.0` and so on.
 - If the type that's profiled isn't a record, its own path is the empty text.
 - Decimals, Durations and collections' sizes can have bitmaps. Floats, text, Chars, Moments and indexes never do, and an end of a Decimal's range is ignored if it has more than 15 digits.
+- A range runs from the lowest value that's declared to the highest, so `it is 1 | 2 | 4` has 4 bits. A test such as `it != 3` doesn't narrow it.
 - A date, a UUID, an address or another type that's read from text is one value, and is profiled as its text. Big numbers sort as numbers, and a NanoDuration is its count of nanoseconds.
 - A type that hides its fields behind a stand-in is profiled as that stand-in.
 - An estimate is never more than the field's count.

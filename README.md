@@ -55,25 +55,42 @@ A `~` marks an estimate. [demo/main.stet](demo/main.stet) profiles a day's shard
 | A map | `tags` has the sizes, and there are `tags[key]` and `tags[value]`. |
 | A variant | `payment` has the cases, and `payment.voucher.code` what a case holds. |
 
-A field gets a bitmap if its declared range has fewer values than a sketch has registers. That covers a Bool, a u8 or a variant too. Write a range as a condition that only compares one field with constants, as `Month` does. One such as `it is 1..=12` or `1 <= it <= 12 and it != 3` isn't seen, and that field gets an estimate.
+A field gets a bitmap if its declared range has fewer values than a sketch has registers. That covers a Bool, a u8 or a variant too. A range may be declared in a `where` on the field, on its type or on a record around it:
+
+| Written as | For example |
+|-|-|
+| Comparisons | `1 <= it <= 12`, `0 <= start < end <= 100`, `1 <= it.size <= 4`, `18 <= it.age <= 120` |
+| A pattern | `it is 0..=100`, `it is 1 \| 2 \| 4`, `weekday is none \| 1..=7` |
+| Those, joined by `and` or `or` | `1 <= a <= 5 and 1 <= b <= 5`, `1 <= it <= 12 and it != 3` |
+
+An end that's a named constant or arithmetic is only seen in a condition that does nothing but compare one field with its ends. So write `where 1 <= a <= top, 1 <= b <= top`, with a comma in place of `and`. If a range isn't seen, the field gets an estimate, and `bitmap_size()` is none.
 
 A type with private fields has to allow it, with `Order is Profiled { may read }`, and `{ may read; skip card }` leaves a field out. A profile keeps some of the values themselves, so guard it as you do the records.
 
 ## Options and keys
 `Profile.new` and `profiles.of` also take `Options { precision, quantile_capacity }`. The default precision of 14 gives 16,384 registers and a standard error of 0.8%. The default capacity of 2,048 gives a rank error under 0.3% at four million values, and doubling it about halves that.
 
-Values are hashed with SipHash, so keep the key from whoever sends the feed. `merge` fails with a `Mismatch` unless both profiles have the same key and options.
+Values are hashed with SipHash, so keep the key from whoever sends the feed. Keep the estimates from them too, or change the key, since enough estimates show which values collide. `merge` fails with a `Mismatch` unless both profiles have the same key and options.
 
 ## What's proved
-These hold for each call that returns. That a call doesn't panic is only tested.
+These hold for each call that returns. That a call doesn't panic is only tested. The claims about a `Profile<R>` are proved for sample types, and a program whose own claims rely on one proves it again for its R.
+- A profile keeps one field for each path that was found in its type, and no others, through adds and merges. Finding the paths is only tested.
 - A field gets a bitmap just when the range that was found for it is narrower than the register count, and the bitmap has one bit for each value in that range. Finding the range is only tested.
-- A bitmap's distinct count is exact for the values that its field was given, after any adds and merges.
-- A field's quantile is one of the values that it was given, and is within its stated rank error, after any adds and merges.
-- Merging adds up each field's present and missing counts. It's refused just when the keys or options differ, and then it changes nothing.
+- An exact count is the number of different values that its field was given, after any adds and merges. An estimate is never more than the field's count.
+- A field's quantile is one of the values that it was given, and is within its stated rank error, after any adds and merges. Both this and the exact count are about the whole number or the text that's kept for each value.
+- `add` raises `count()` by one, even for a record that's `none`, and no field loses a value. `profiles.of` counts as many records as it was given. Which field each value goes to is only tested, except for the sample below.
+- After `merge`, each field has just the values of both batches, and its present and missing counts are their sums. It's refused just when the keys or options differ, and then it changes nothing.
+- `new_key` makes its key of 16 random bytes, and `HashKey.from_bytes` keeps all 16.
+- [proved.stet](proved.stet) follows one sample record from end to end. It has a month, a text and an optional number. Each value goes to its own path, and two merged batches have the values of both together. The month has 12 bits, its count is exact, and its median is within the stated rank error.
+
+## What's checked at run time
+- A value that's outside its field's bitmap panics, so a range that was misread can't give a wrong exact count.
 
 ## What's only tested
-- Each path has exactly one profile, there are no others, and each value goes to its own path's. Merged profiles of generated records are compared with a plain model.
+- Each path has exactly one profile, there are no others, and each value goes to its own path's. Merged profiles of generated records are compared with a plain model, and each kind of collection with its own size and items.
+- Declared ranges are found, for each integer type and each form in the table above. For generated conditions, no value that meets one is outside the range that's found.
 - The whole number or the text that's kept for a value sorts as the value does, and turns back into it.
 - Estimates are within three standard errors, and merging gives the same estimate as profiling the batches together.
 - The stated rank error is small, and so is a quantile sketch's memory.
-- Values that are crafted against one key don't skew a count under another.
+- A hash depends on every bit of the key and on the whole value. Values that are crafted against one key don't skew a count under another.
+- `fields()`, `get` and `table()` show the right fields and numbers.
