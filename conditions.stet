@@ -109,9 +109,11 @@ fn Subject.is_emptiness_test(self, method: Str) -> Bool {
 // In a chain such as `0 <= start < end <= 100`, each literal limits every other link.
 fn Subject.bounds_of_chain(self, tokens: [Str]) -> Bounds {
   var links = tokens.split_where(is_comparison), signs = tokens.filter(is_comparison)
+
+  // These may be the brackets of a list of types, as in `limit<4>()` or `limit<List<Int>>()`.
+  if tokens.has("<") and tokens.any(token => token is ">" | ">>") { return unbounded }
+
   if signs.any(sign => sign is ">" | ">=") {
-    // With signs that face both ways, it's a list of types, as in `limit<4>()`.
-    if signs.any(sign => sign is "<" | "<=") { return unbounded }
     links.reverse()
     signs.reverse()
   }

@@ -81,3 +81,11 @@ test "words that only look like a range don't give a bitmap" {
 
   for field in profiles.of([decoys], key).fields() { expect field.distinct() == :estimate(1) }
 }
+
+fn five<T>() -> Int { 5 }
+
+data Nested { n: Int where 1 <= it <= five<List<Int>>() <= 5 }
+
+test "the < of a list of types isn't taken for a comparison" {
+  expect field_at(profiles.of([Nested { n: 5 }], key), "n").count == 1
+}
