@@ -7,36 +7,51 @@
 import type_parts { End, Range, Rule, Unit }
 import ./bounds { Bounds, no_codes, unbounded }
 import ./codes { Scale, code_of_literal, code_of_words }
-import ./tokens { inside_parentheses, tokens_of }
+import ./tokens { inside_parentheses, names_in, tokens_of }
 
-// A condition that may limit a field. `name` is what its source calls that field, such as `it`.
-pub data Condition { name: Text, source: Str, range: Range? }
+// A condition that mentions a part, which its source calls `name`, such as `it.pets.size`. `steps`
+// is what's left of that name, from the type that's being described down to the part.
+pub data Condition { name: Str, steps: List<Text>, source: Str, range: Range? }
 
 // What to look for in a condition's source.
 data Subject { name: Text, scale: Scale }
 
-// Returns a refined or distinct type's rules, as conditions on its value.
-pub fn conditions_on_whole(rules: [Rule]) -> List<Condition> {
-  rules.map(rule => Condition { name: "it", source: rule.source, range: range_on("", rule) })
+// Returns a condition for each name in a type's rules. The first step of each is a record's field,
+// or a refined type's `it`.
+pub fn conditions_in(rules: [Rule]) -> List<Condition> {
+  rules.flat_map(rule => names_limited_by(rule).map(name => Condition {
+    name,
+    steps: name.split('.').map(step => Text(step)),
+    source: rule.source,
+    range: rule.range,
+  }))
 }
 
-// Returns a record's rules, as conditions on one of its fields.
-pub fn conditions_on_field(name: Str, rules: [Rule]) -> List<Condition> {
-  rules.map(rule => Condition { name, source: rule.source, range: range_on(name, rule) })
+fn names_limited_by(rule: Rule) -> List<Str> {
+  if rule.range is some(range) {
+    return [if range.part.is_empty() { "it" } else { range.part }]
+  }
+
+  names_in(tokens_of(rule.source) else return [])
 }
 
-// Returns the conditions on a record as conditions on one of its parts, which they call `it.step`.
-pub fn conditions_on_inner(step: Str, conditions: [Condition]) -> List<Condition> {
-  conditions.map(outer => Condition {
-    name: "{outer.name}.{step}",
-    source: outer.source,
-    range: none,
+// Returns the conditions whose next step is this one, with that step taken.
+pub fn conditions_past(step: Str, conditions: [Condition]) -> List<Condition> {
+  conditions.filter_map(outer => if outer.steps.first() == step {
+    past_next_step(outer)
+  } else {
+    none
   })
 }
 
-fn range_on(part: Str, rule: Rule) -> Range? {
-  range = try rule.range
-  if range.part == part { range } else { none }
+// Returns the conditions on a Box, a Frozen or a distinct type as conditions on what it holds. Its
+// `.value` always means that, and never a field that has the same name.
+pub fn conditions_on_contents(conditions: [Condition]) -> List<Condition> {
+  conditions.map(outer => if outer.steps is ["value", ..] { past_next_step(outer) } else { outer })
+}
+
+fn past_next_step(condition: Condition) -> Condition {
+  Condition { ..condition, steps: condition.steps[1..].list() }
 }
 
 // Returns bounds that include the code of every value that meets all of the conditions.
@@ -49,8 +64,14 @@ pub fn allowed_by(conditions: [Condition], scale: Scale) -> Bounds {
 fn Condition.bounds(self, scale: Scale) -> Bounds {
   if @range is some(range) { return bounds_of_range(range, scale) }
 
-  subject = Subject { name: if scale is :items { "{@name}.size" } else { @name }, scale }
-  subject.bounds_in(tokens_of(@source) else return unbounded)
+  name: Text = match (scale, @steps[..]) {
+    (:items, ["size"]) => @name
+    (:items, ["is_empty"]) => "{@name.trim_suffix(".is_empty")}.size"
+    (:items, _) | (_, [_, ..]) => return unbounded
+    (_, []) => @name
+  }
+
+  Subject { name, scale }.bounds_in(tokens_of(@source) else return unbounded)
 }
 
 fn bounds_of_range(range: Range, scale: Scale) -> Bounds {

@@ -86,7 +86,8 @@ fn Test.source_in_parentheses_if(self, is_needed: Bool) -> Text {
 }
 
 fn bounds_of(source: Str) -> Bounds {
-  allowed_by([Condition { name: "a", source, range: none }], :whole_numbers)
+  rule = Rule { message: none, source, range: none }
+  allowed_by(conditions_past("a", conditions_in([rule])), :whole_numbers)
 }
 
 const numbers = List.filled_by(15, at => at - 7)

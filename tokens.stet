@@ -29,6 +29,21 @@ pub fn inside_parentheses(tokens: [Str]) -> List<Str>? {
   tokens_of(try (try group.strip_prefix("(")).strip_suffix(")"))
 }
 
+// Returns each word that may name a part, once, and without its `@`. Parentheses are the only
+// brackets that a range is read from, so it leaves out what's inside any others.
+pub fn names_in(tokens: [Str]) -> List<Str> {
+  var names = Set<Str>()
+  for token in tokens {
+    // allow(may-not-terminate): it only comes back here with what's inside a pair of parentheses.
+    if inside_parentheses([token]) is some(inner) { names.extend(names_in(inner)) }
+    if token.get(0) is some(first) and word_bytes.has(first) and not first.is_digit() {
+      names.add(token.trim_prefix("@"))
+    }
+  }
+
+  names.keys()
+}
+
 // Returns false if it can't tell where the token ends.
 fn skip_token(edit scanner: Scanner) -> Bool {
   if scanner.eat(`"""`) or scanner.eat("`") { return false }

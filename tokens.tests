@@ -20,3 +20,6 @@ test spaced {
 expect inside_parentheses(["(a and (b))"]) == ["a", "and", "(b)"]
 expect inside_parentheses(["(a)", "and", "(b)"]) is none
 expect inside_parentheses(["[a]"]) is none
+
+expect names_in(["1", "<=", "@a", "or", "(b.size < (c) and a)", "[d]", `"e"`])
+  == ["a", "or", "b.size", "c", "and"]

@@ -7,7 +7,7 @@ import time
 import type_parts { Array, Optional, Read, Refused, Slice }
 import ./bounds { Bounds, unbounded }
 import ./conditions {
-  Condition, allowed_by, conditions_on_field, conditions_on_inner, conditions_on_whole,
+  Condition, allowed_by, conditions_in, conditions_on_contents, conditions_past,
 }
 import ./layout { Layout, part_path, part_step }
 import ./tally { Tally }
@@ -48,9 +48,14 @@ Read<T: Profiled> is Profiled {
 // A refined or distinct type, a Box or a Frozen shares the path of what it wraps.
 every wrapper of Profiled is Profiled {
   fn describe(edit layout: Layout, path: Str, conditions: [Condition]) {
-    for _<F> in Self {
-      F.describe(edit layout, path, conditions_on_whole(Self.facts.rules) + conditions)
+    // Only a refined type has rules. A distinct type with a `where` refines one that has none.
+    on_inner = if Self.facts.rules.is_empty() {
+      conditions_on_contents(conditions)
+    } else {
+      conditions_past("it", conditions_in(Self.facts.rules)) + conditions
     }
+
+    for _<F> in Self { F.describe(edit layout, path, on_inner) }
   }
 
   fn add_to(self, edit tally: Tally, at: Size) {
@@ -116,10 +121,10 @@ every record of Profiled is Profiled {
   fn describe(edit layout: Layout, path: Str, conditions: [Condition]) {
     if Self.facts.nests { fail endless_paths(Self.facts.name) }
 
+    on_record = conditions_in(Self.facts.rules) + conditions
     layout.add_parent(path, :record, unbounded, (edit inner) => {
       for part<F> in Self {
-        on_part = conditions_on_field(part.name, Self.facts.rules)
-          + conditions_on_inner(part_step(part.name, part.index), conditions)
+        on_part = conditions_past(part_step(part.name, part.index), on_record)
         F.describe(edit inner, part_path(path, part.name, part.index), on_part)
       }
     })
