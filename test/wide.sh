@@ -1,5 +1,6 @@
 #!/bin/sh
-# Checks that a record with as many columns as a census has can be profiled.
+# Checks that a record with as many columns as a census has can be profiled, however its ranges are
+# declared, and that reading them doesn't slow the build.
 set -e
 mkdir -p tmp
 count=1000
@@ -18,13 +19,34 @@ fn main() {
 END
 
   stet build tmp/wide.stet --dev -o tmp/wide > tmp/wide.log 2>&1 || { cat tmp/wide.log; exit 1; }
+  if grep -F 'slow to work out' tmp/wide.log; then echo "$1: it's slow"; exit 1; fi
   [ "$(tmp/wide)" = "$count" ] || { echo "$1: only $(tmp/wide) fields have bitmaps"; exit 1; }
 }
 
-expect_bitmaps 'one condition for all of the fields' <<END
+expect_bitmaps 'on each field' <<END
+data Row {
+$(for_each_field '  &: Int where it is 1..=12,')
+}
+END
+
+for joint in ',' ' and'; do
+  expect_bitmaps "on the record, joined by$joint" <<END
 data Row {
 $(for_each_field '  &: Int,')
 }
-  where true
-$(for_each_field '    and 1 <= & <= 12')
+  where true$joint
+$(for_each_field "    1 <= & <= 12$joint")
+    true
 END
+
+  expect_bitmaps "on an outer record, joined by$joint" <<END
+data Inner {
+$(for_each_field '  &: Int,')
+}
+
+data Row { inner: Inner }
+  where true$joint
+$(for_each_field "    inner.& is 1..=12$joint")
+    true
+END
+done
