@@ -9,9 +9,9 @@ import ./bounds { Bounds, no_codes, unbounded }
 import ./codes { Scale, code_of_literal, code_of_words }
 import ./tokens { inside_parentheses, names_in, tokens_of }
 
-// A condition that mentions a part, which its source calls `name`, such as `it.pets.size`. `steps`
+// A condition that mentions a part, which its tokens call `name`, such as `it.pets.size`. `steps`
 // is what's left of that name, from the type that's being described down to the part.
-pub data Condition { name: Str, steps: List<Text>, source: Str, range: Range? }
+pub data Condition { name: Str, steps: List<Text>, tokens: List<Str> = [], range: Range? = none }
 
 // What to look for in a condition's source.
 data Subject { name: Text, scale: Scale }
@@ -19,29 +19,45 @@ data Subject { name: Text, scale: Scale }
 // Returns a condition for each name in a type's rules. The first step of each is a record's field,
 // or a refined type's `it`.
 pub fn conditions_in(rules: [Rule]) -> List<Condition> {
-  rules.flat_map(rule => names_limited_by(rule).map(name => Condition {
-    name,
-    steps: name.split('.').map(step => Text(step)),
-    source: rule.source,
-    range: rule.range,
-  }))
-}
+  var conditions = List<Condition>()
+  for rule in rules {
+    if rule.range is some(range) {
+      name = if range.part.is_empty() { "it" } else { range.part }
+      conditions.push(Condition { name, steps: steps_of(name), range })
+      continue
+    }
 
-fn names_limited_by(rule: Rule) -> List<Str> {
-  if rule.range is some(range) {
-    return [if range.part.is_empty() { "it" } else { range.part }]
+    // Each field gets only the terms that name it, since a wide record may have a term for each.
+    for tokens in required_terms(tokens_of(rule.source) else continue) {
+      for name in names_in(tokens) {
+        conditions.push(Condition { name, steps: steps_of(name), tokens })
+      }
+    }
   }
 
-  names_in(tokens_of(rule.source) else return [])
+  conditions
 }
 
-// Returns the conditions whose next step is this one, with that step taken.
-pub fn conditions_past(step: Str, conditions: [Condition]) -> List<Condition> {
-  conditions.filter_map(outer => if outer.steps.first() == step {
-    past_next_step(outer)
-  } else {
-    none
-  })
+fn steps_of(name: Str) -> List<Text> { name.split('.').map(step => Text(step)) }
+
+// Cuts a condition into terms that all have to hold.
+fn required_terms(tokens: [Str]) -> List<List<Str>> {
+  if has_block(tokens) or tokens.has("or") { return [tokens.list()] }
+  tokens.split_where(token => token == "and").map(term => term.list())
+}
+
+// Where there's a block, an `and` may belong to the head of an `if` or a `match`.
+fn has_block(tokens: [Str]) -> Bool { tokens.any(token => token.starts_with("\{")) }
+
+// Groups the conditions by their next step, which each of them then takes.
+pub fn by_next_step(conditions: [Condition]) -> Map<Text, List<Condition>> {
+  var groups = Map<Text, List<Condition>>()
+  for condition in conditions {
+    step = condition.steps.first() else continue
+    groups.get_or_insert(step, []).push(past_next_step(condition))
+  }
+
+  groups
 }
 
 // Returns the conditions on a Box, a Frozen or a distinct type as conditions on what it holds. Its
@@ -71,7 +87,7 @@ fn Condition.bounds(self, scale: Scale) -> Bounds {
     (_, []) => @name
   }
 
-  Subject { name, scale }.bounds_in(tokens_of(@source) else return unbounded)
+  Subject { name, scale }.bounds_in(@tokens)
 }
 
 fn bounds_of_range(range: Range, scale: Scale) -> Bounds {
@@ -91,8 +107,7 @@ fn outermost_code(limit: End?, scale: Scale, inward: Int) -> i128? {
 }
 
 fn Subject.bounds_in(self, tokens: [Str]) -> Bounds {
-  // Where there's a block, an `and` may belong to the head of an `if` or a `match`.
-  if tokens.any(token => token.starts_with("\{")) { return unbounded }
+  if has_block(tokens) { return unbounded }
 
   var bounds = no_codes
   for alternative in tokens.split_where(token => token == "or") {

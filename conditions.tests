@@ -87,7 +87,7 @@ fn Test.source_in_parentheses_if(self, is_needed: Bool) -> Text {
 
 fn bounds_of(source: Str) -> Bounds {
   rule = Rule { message: none, source, range: none }
-  allowed_by(conditions_past("a", conditions_in([rule])), :whole_numbers)
+  allowed_by(by_next_step(conditions_in([rule])).get("a") else [], :whole_numbers)
 }
 
 const numbers = List.filled_by(15, at => at - 7)

@@ -6,9 +6,7 @@ import big
 import time
 import type_parts { Array, Optional, Read, Refused, Slice }
 import ./bounds { Bounds, unbounded }
-import ./conditions {
-  Condition, allowed_by, conditions_in, conditions_on_contents, conditions_past,
-}
+import ./conditions { Condition, allowed_by, by_next_step, conditions_in, conditions_on_contents }
 import ./layout { Layout, part_path, part_step }
 import ./tally { Tally }
 import ./values { float_code, sortable_number }
@@ -48,11 +46,13 @@ Read<T: Profiled> is Profiled {
 // A refined or distinct type, a Box or a Frozen shares the path of what it wraps.
 every wrapper of Profiled is Profiled {
   fn describe(edit layout: Layout, path: Str, conditions: [Condition]) {
+    own = conditions_in(Self.facts.rules)
+
     // Only a refined type has rules. A distinct type with a `where` refines one that has none.
     on_inner = if Self.facts.rules.is_empty() {
       conditions_on_contents(conditions)
     } else {
-      conditions_past("it", conditions_in(Self.facts.rules)) + conditions
+      (by_next_step(own).get("it") else []) + conditions
     }
 
     for _<F> in Self { F.describe(edit layout, path, on_inner) }
@@ -122,9 +122,10 @@ every record of Profiled is Profiled {
     if Self.facts.nests { fail endless_paths(Self.facts.name) }
 
     on_record = conditions_in(Self.facts.rules) + conditions
+    on_parts = by_next_step(on_record)
     layout.add_parent(path, :record, unbounded, (edit inner) => {
       for part<F> in Self {
-        on_part = conditions_past(part_step(part.name, part.index), on_record)
+        on_part = on_parts.get(part_step(part.name, part.index)) else []
         F.describe(edit inner, part_path(path, part.name, part.index), on_part)
       }
     })
