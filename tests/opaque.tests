@@ -2,6 +2,7 @@ import addr { Addr }
 import big
 import profiles { Profiled, Value }
 import sorted { SortedMap }
+import system { FileTime }
 import time { Date, NanoDuration, Timestamp, YearMonth }
 import u128 { U128 }
 import uuid { Uuid }
@@ -58,6 +59,23 @@ test "big integers sort as numbers" {
   expect median([100, -5, 9, 20, -70].map(number => big.Integer.from_int(number))) == :text("9")
   expect median([100, 9, 20].map(number => big.Nat.from_u64(u64(number)))) == :text("20")
   expect median([100, 9, 20].map(low => U128 { low: u64(low) })) == :text("20")
+}
+
+test "file times sort by time" {
+  expect median([9, 10, 200].map(nanos => FileTime.from_nanos(nanos))) == :integer(10)
+}
+
+type Kelvin { degrees: F64 }
+
+Kelvin is Shown, FromText {
+  is_number = true
+
+  fn text(self) -> Text { "{@degrees}" }
+  fn read(text: Str) -> Kelvin? { Kelvin { degrees: try text.to_float() } }
+}
+
+test "a number that prints with an exponent sorts as a number" {
+  expect median([1e-7, 0.5, 3e21].map(degrees => Kelvin { degrees })) == :text("0.5")
 }
 
 expect median(['é', 'a', 'z']) == :text("z")
