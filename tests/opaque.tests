@@ -1,12 +1,13 @@
 import addr { Addr }
 import big
+import half { BF16, F16 }
 import profiles { Profiled, Value }
 import sorted { SortedMap }
 import system { FileTime }
-import time { Date, NanoDuration, Timestamp, YearMonth }
+import time { Date, NanoDuration, TimeOfDay, Timestamp, YearMonth }
 import u128 { U128 }
 import uuid { Uuid }
-import ./helpers { field_at, key, paths }
+import ./helpers { counts, field_at, key, paths }
 
 data Row<T> { value: T }
 
@@ -76,6 +77,45 @@ Kelvin is Shown, FromText {
 
 test "a number that prints with an exponent sorts as a number" {
   expect median([1e-7, 0.5, 3e21].map(degrees => Kelvin { degrees })) == :text("0.5")
+}
+
+// Says whether a profile of just these two has them in the order that `is_less` gives.
+fn is_in_order<T: Profiled + Copy>(a: T, b: T, is_less: Bool) -> Bool {
+  (low, high) = if is_less { (a, b) } else { (b, a) }
+  field = field_at(profiles.of([a, b], key), "")
+  field.quantile(0) == median([low]) and field.quantile(1) == median([high])
+}
+
+test "each of std's times sorts as it does by itself" (
+  dates: (Date, Date),
+  times: (TimeOfDay, TimeOfDay),
+  a: Int,
+  b: Int,
+) {
+  expect is_in_order(dates.0, dates.1, dates.0 < dates.1)
+  expect is_in_order(times.0, times.1, times.0 < times.1)
+  expect is_in_order(Timestamp.from_nanos(a), Timestamp.from_nanos(b), a < b)
+  expect is_in_order(NanoDuration { ns: a }, NanoDuration { ns: b }, a < b)
+  expect is_in_order(FileTime.from_nanos(a), FileTime.from_nanos(b), a < b)
+  expect is_in_order(FileTime.from_seconds(a, 1), FileTime.from_seconds(b, 1), a < b)
+}
+
+test "each kind of whole number sorts as a number" (a: Int, b: Int, wide: (U128, U128)) {
+  expect is_in_order(big.Integer.from_int(a), big.Integer.from_int(b), a < b)
+  expect is_in_order(wide.0, wide.1, wide.0.less(wide.1))
+
+  (m, n) = (wide.0.low, wide.1.low)
+  expect is_in_order(big.Nat.from_u64(m), big.Nat.from_u64(n), m < n)
+}
+
+test "each kind of float sorts as a number, and its NaN is missing" (a: F64, b: F64) {
+  expect counts(profiles.of([Kelvin { degrees: F64.nan() }], key), "") == (0, 1)
+  expect counts(profiles.of([F16.from_f64(F64.nan())], key), "") == (0, 1)
+  if a.is_nan() or b.is_nan() { return }
+
+  expect is_in_order(Kelvin { degrees: a }, Kelvin { degrees: b }, a < b)
+  expect is_in_order(F16.from_f64(a), F16.from_f64(b), a < b)
+  expect is_in_order(BF16.from_f64(a), BF16.from_f64(b), a < b)
 }
 
 expect median(['é', 'a', 'z']) == :text("z")
