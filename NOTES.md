@@ -24,6 +24,6 @@
 - If the type that's profiled isn't a record, its own path is the empty text.
 - Decimals, Durations and collections' sizes can have bitmaps. Floats, text, Chars, Moments and indexes never do, and an end of a Decimal's range is ignored if it has more than 15 digits.
 - A range runs from the lowest value that's declared to the highest, so `it is 1 | 2 | 4` has 4 bits. A test such as `it != 3` doesn't narrow it.
-- A date, a UUID, an address or another type that's read from text is one value, and is profiled as its text. Big numbers sort as numbers, and a NanoDuration is its count of nanoseconds.
+- A date, a UUID, an address or another type that's read from text is one value, and is profiled as its text. One that says `is_number` sorts as a number, as big numbers do, and its NaN is missing. A NanoDuration or a FileTime is its count of nanoseconds.
 - A type that hides its fields behind a stand-in is profiled as that stand-in.
 - An estimate is never more than the field's count.

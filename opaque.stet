@@ -9,7 +9,13 @@ fn describe_printed<T: FromText>(edit layout: Layout, path: Str) {
 
 fn add_printed<T: FromText>(value: T, edit tally: Tally, at: Size) {
   text = "{value}"
-  tally.add_text(at, if T.is_number { sortable_number(text) } else { text })
+  if not T.is_number {
+    tally.add_text(at, text)
+  } else if text == "NaN" {
+    tally.add_missing(at)
+  } else {
+    tally.add_text(at, sortable_number(text))
+  }
 }
 
 big.Integer is Profiled {
@@ -32,6 +38,15 @@ time.Timestamp is Profiled {
 time.NanoDuration is Profiled {
   fn describe(edit layout: Layout, path: Str, _: [Condition]) { layout.add(path, :integer) }
   fn add_to(self, edit tally: Tally, at: Size) { tally.add_code(at, @ns) }
+}
+
+// A FileTime's text is its count of nanoseconds, and "200" would sort before "9".
+system.FileTime is Profiled {
+  fn describe(edit layout: Layout, path: Str, _: [Condition]) { layout.add(path, :integer) }
+
+  fn add_to(self, edit tally: Tally, at: Size) {
+    tally.add_code(at, i128(@seconds) * 1_000_000_000 + @subsecond_nanos)
+  }
 }
 
 every FromText is Profiled {

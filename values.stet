@@ -71,20 +71,34 @@ pub fn float_code(number: F64) -> i128 {
   (if number == 0.0 { 0.0 } else { number }).ordered_bits()
 }
 
-// Puts a prefix on a number's text, so that such texts sort as their numbers do. The prefix has the
-// count of whole digits and then the digits, and for a negative number each digit is taken from 9.
+// Puts a prefix on a number's text, so that such texts sort as their numbers do. For a negative
+// number, each digit of the prefix is taken from 9.
 pub fn sortable_number(text: Str) -> Text {
-  magnitude = text.trim_prefix("-").replace(" ", "")
-  digits = "{magnitude.cut('.').0.size.zero_pad(17)}{magnitude}"
+  // A word such as Infinity is further from 0 than any number.
+  digits = sortable_magnitude(text.trim_prefix("-").trim_prefix("+")) else "9"
   if not text.starts_with("-") { return "{digits} {text}" }
 
   var reversed = ""
-  for c in digits.chars {
-    if c.to_digit(10) is some(digit) { reversed.add_int(9 - digit) } else { reversed.push_char(c) }
-  }
+  for digit in digits.bytes { reversed.add_int('9' - digit) }
 
   // The ~ sorts after any digit, which puts -1.5 after -1.55.
   "-{reversed}~ {text}"
+}
+
+// Returns where the point is, and then the digits from the first that isn't 0. Returns none if the
+// text isn't a number such as 12, 0.5 or 1e-7.
+fn sortable_magnitude(text: Str) -> Text? {
+  lower = text.lower_ascii()
+  (mantissa, exponent) = lower.cut('e')
+  (whole, fraction) = mantissa.cut('.')
+  digits = "{whole}{fraction else ""}"
+  if not digits.bytes.all(byte => byte.is_digit()) { return none }
+
+  zeros = digits.bytes.find_where(byte => byte != '0') else return "0"
+  point = i128(try (exponent else "0").to_int()) + whole.size - zeros
+
+  // Adding this gives every point 21 digits, the first of which is 4 or 5.
+  "{point + 500_000_000_000_000_000_000}{digits[zeros..]}"
 }
 
 internal fn Kind.value_of_text(self, text: Str) -> Value {

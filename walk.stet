@@ -3,6 +3,7 @@
 part collections, scalars, opaque
 
 import big
+import system
 import time
 import type_parts { Array, Optional, Read, Refused, Slice }
 import ./bounds { Bounds, unbounded }
