@@ -1,4 +1,5 @@
 import profiles { Options, Profile, Profiled }
+import sorted { SortedMap }
 import ./helpers { field_at, key }
 
 const floors = 40
@@ -185,3 +186,13 @@ test "a condition on one field doesn't limit another, even one with a similar na
 data Lent { person: read Person } where person.age is 0..150
 
 expect bits<Lent>("person.age") == 150
+
+data Pupil {
+  grade: Char where 'A' <= it <= 'F',
+  marks: SortedMap<Text, Int> where it.size <= 3,
+  tutor: Person?,
+} where tutor?.age is none | 18..=70
+
+test "a Char, a sorted map's size and an optional record's field may have a range" {
+  expect ["grade", "marks", "tutor.age"].map(path => bits<Pupil>(path)) == [6, 4, 53]
+}
