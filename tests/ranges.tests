@@ -1,5 +1,5 @@
-import profiles { Options, Profile, Profiled }
-import sorted { SortedMap }
+import profiles { Options, Profile, Profiled, Value }
+import sorted { SortedMap, SortedSet }
 import ./helpers { field_at, key }
 
 const floors = 40
@@ -195,4 +195,62 @@ data Pupil {
 
 test "a Char, a sorted map's size and an optional record's field may have a range" {
   expect ["grade", "marks", "tutor.age"].map(path => bits<Pupil>(path)) == [6, 4, 53]
+}
+
+// Says whether the values' own path has this many bits, and counts `items` exactly.
+fn is_exact<R: Profiled, T: Key + Copy>(values: [R], bits: Int, items: [T]) -> Bool {
+  field = field_at(profiles.of(values, key), "")
+  field.bitmap_size() == bits and field.distinct() == :exact(Set.of(items).size)
+}
+
+type Greek = Char where it is 'α'..='ω'
+type Control = Char where it < ' '
+type Grade = distinct Char where 'A' <= it <= 'F'
+
+test "each range of Chars is counted exactly, and sorts as text does" (
+  greek: List<Greek>,
+  controls: List<Control>,
+  grades: List<Grade>,
+  others: List<Char>,
+) {
+  expect is_exact(greek, 25, greek) and is_exact(controls, 32, controls)
+  expect is_exact(grades, 6, grades)
+
+  field = field_at(profiles.of(others, key), "")
+  texts = others.map(c => "{c}")
+  expect field.bitmap_size() is none
+  expect field.quantile(0) == texts.min().map(text => Value.text(text))
+  expect field.quantile(1) == texts.max().map(text => Value.text(text))
+}
+
+type Few = List<u8> where it.size <= 3
+type SmallMap = SortedMap<u8, u8> where it.size <= 3
+type SmallSet = SortedSet<u8> where it.size() <= 3
+type SmallHeap = Heap<u8> where it.size <= 3
+
+fn sorted_map_of(items: Few) -> SmallMap {
+  var map = SortedMap<u8, u8>.new()
+  for item in items { _ = map.put(item, item) }
+  map
+}
+
+test "each collection that has a stand-in has its sizes counted exactly" (lists: List<Few>) {
+  sizes = lists.map(list => Set.of(list).size)
+  expect is_exact(lists.map(sorted_map_of), 4, sizes)
+  expect is_exact(lists.map(list => SmallSet(SortedSet.of(list))), 4, sizes)
+
+  heaps = lists.map(list => SmallHeap(Heap<u8>.of(list, (a, b) => a < b)))
+  expect is_exact(heaps, 4, lists.map(list => list.size))
+}
+
+data Tutored { pupil: (Person?, Int)? }
+  where pupil?.0?.age is none | 1..=3, pupil?.0?.pets.size is none | ..=1
+
+test "a range is followed through any number of optionals" (rows: List<Tutored>) {
+  profile = profiles.of(rows, key)
+  people = rows.filter_map(row => row.pupil?.0)
+  expect field_at(profile, "pupil.0.age").distinct()
+    == :exact(Set.of(people.map(person => person.age)).size)
+  expect field_at(profile, "pupil.0.pets").distinct()
+    == :exact(Set.of(people.map(person => person.pets.size)).size)
 }
