@@ -22,7 +22,7 @@
 - An empty text or list is a value. -0.0 and 0.0 are one value.
 - A variant's cases are ordered as they're declared. A case that holds one unnamed value has it at `payment.card`, and several at `payment.split.0` and so on.
 - If the type that's profiled isn't a record, its own path is the empty text.
-- Decimals, Durations and collections' sizes can have bitmaps. Floats, text, Chars, Moments and indexes never do, and an end of a Decimal's range is ignored if it has more than 15 digits.
+- Chars, Decimals, Durations and collections' sizes can have bitmaps. Floats, text, Moments and indexes never do, and an end of a Decimal's range is ignored if it has more than 15 digits.
 - A range runs from the lowest value that's declared to the highest, so `it is 1 | 2 | 4` has 4 bits. A test such as `it != 3` doesn't narrow it.
 - A date, a UUID, an address or another type that's read from text is one value, and is profiled as its text. One that says `is_number` sorts as a number, as big numbers do, and its NaN is missing. A NanoDuration or a FileTime is its count of nanoseconds.
 - A type that hides its fields behind a stand-in is profiled as that stand-in.

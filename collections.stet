@@ -66,18 +66,56 @@ Set<T: Profiled + Key> is Profiled {
   }
 }
 
+SortedSet<T: Profiled + Key + Ordered> is Profiled {
+  fn describe(edit layout: Layout, path: Str, conditions: [Condition]) {
+    describe_items<T>(edit layout, path, declared_sizes(conditions))
+  }
+
+  fn add_to(self, edit tally: Tally, at: Size) {
+    tally.add_code(at, @size())
+    for item in @iter() { item.add_to(edit tally, at + 1) }
+  }
+}
+
+Heap<T: Profiled> is Profiled {
+  fn describe(edit layout: Layout, path: Str, conditions: [Condition]) {
+    describe_items<T>(edit layout, path, declared_sizes(conditions))
+  }
+
+  fn add_to(self, edit tally: Tally, at: Size) { add_items(@unordered(), edit tally, at) }
+}
+
+fn describe_entries<K: Profiled, V: Profiled>(edit layout: Layout, path: Str, sizes: Bounds) {
+  layout.add_parent(path, :collection, sizes, (edit inner) => {
+    K.describe(edit inner, "{path}[key]", [])
+    V.describe(edit inner, "{path}[value]", [])
+  })
+}
+
 Map<K: Profiled + Key, V: Profiled> is Profiled {
   fn describe(edit layout: Layout, path: Str, conditions: [Condition]) {
-    layout.add_parent(path, :collection, declared_sizes(conditions), (edit inner) => {
-      K.describe(edit inner, "{path}[key]", [])
-      V.describe(edit inner, "{path}[value]", [])
-    })
+    describe_entries<K, V>(edit layout, path, declared_sizes(conditions))
   }
 
   fn add_to(self, edit tally: Tally, at: Size) {
     tally.add_code(at, @size)
     values_at = tally.after(at + 1)
     for key, value in self {
+      key.add_to(edit tally, at + 1)
+      value.add_to(edit tally, values_at)
+    }
+  }
+}
+
+SortedMap<K: Profiled + Key + Ordered, V: Profiled> is Profiled {
+  fn describe(edit layout: Layout, path: Str, conditions: [Condition]) {
+    describe_entries<K, V>(edit layout, path, declared_sizes(conditions))
+  }
+
+  fn add_to(self, edit tally: Tally, at: Size) {
+    tally.add_code(at, @size)
+    values_at = tally.after(at + 1)
+    for (key, value) in @pairs() {
       key.add_to(edit tally, at + 1)
       value.add_to(edit tally, values_at)
     }

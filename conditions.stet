@@ -38,7 +38,7 @@ pub fn conditions_in(rules: [Rule]) -> List<Condition> {
   conditions
 }
 
-fn steps_of(name: Str) -> List<Text> { name.split('.').map(step => Text(step)) }
+fn steps_of(name: Str) -> List<Text> { name.split('.').map(step => Text(step.trim_suffix("?"))) }
 
 // Cuts a condition into terms that all have to hold.
 fn required_terms(tokens: [Str]) -> List<List<Str>> {
@@ -172,7 +172,9 @@ fn Subject.bounds_of_chain(self, tokens: [Str]) -> Bounds {
 fn is_comparison(token: Str) -> Bool { token is "<" | "<=" | "==" | ">=" | ">" }
 
 fn Subject.is_named_by(self, tokens: [Str]) -> Bool {
-  tokens is [word] and word.trim_prefix("@") == @name
+  // A SortedSet's size is a method.
+  words = if @scale is :items and tokens is [_, "()"] { tokens[..1] } else { tokens }
+  words is [word] and word.trim_prefix("@") == @name
 }
 
 fn Subject.bounds_of_pattern(self, tokens: [Str]) -> Bounds {

@@ -1,4 +1,4 @@
-// How the types are profiled whose fields aren't their value, such as a date or a sorted map. They
+// How the types are profiled whose fields aren't their value, such as a date or a big number. They
 // go by the text or the stand-in that a format would write.
 
 part of walk

@@ -139,8 +139,12 @@ Str is Profiled {
 }
 
 Char is Profiled {
-  fn describe(edit layout: Layout, path: Str, _: [Condition]) { layout.add(path, :text) }
-  fn add_to(self, edit tally: Tally, at: Size) { tally.add_text(at, "{self}") }
+  fn describe(edit layout: Layout, path: Str, conditions: [Condition]) {
+    all = Bounds { low: 0, high: 0x10_ffff }
+    layout.add(path, :character, all.overlap(allowed_by(conditions, :whole_numbers)))
+  }
+
+  fn add_to(self, edit tally: Tally, at: Size) { tally.add_code(at, Int(self)) }
 }
 
 every Index is Profiled {

@@ -50,9 +50,12 @@ fn skip_token(edit scanner: Scanner) -> Bool {
   if scanner.eat(`"`) { return skip_quoted(edit scanner, '"') }
   if scanner.eat("'") { return skip_quoted(edit scanner, '\'') }
 
-  // A dot is part of a word, as in `it.size` and `1.5`, but two dots make a range.
+  // A dot is part of a word, as in `it.size`, `it?.age` and `1.5`, but two dots make a range.
   if not scanner.eat_while(word_bytes).is_empty() {
-    while not scanner.rest.starts_with("..") and scanner.eat(".") { scanner.skip_while(word_bytes) }
+    while not scanner.rest.starts_with("..") and (scanner.eat(".") or scanner.eat("?.")) {
+      scanner.skip_while(word_bytes)
+    }
+
     return true
   }
 

@@ -13,6 +13,7 @@ pub type Kind =
   | decimal(places: Places)
   | duration
   | moment
+  | character  // Its values are texts of one Char.
   | text
   | number_as_text  // Such as a big.Integer. Its values are texts, in numeric order.
 
@@ -60,6 +61,7 @@ internal fn Kind.value_of_code(self, code: i128) -> Value {
     :decimal(places) => :decimal(Int(code), places)
     :duration => :duration(Duration.checked_from_micros(Int(code)) else panic("it was a Duration"))
     :moment => :moment(Moment.checked_from_micros(Int(code)) else panic("it was a Moment"))
+    :character => :text("{Char.of(u32(code)) else panic("it was a Char")}")
     :record | :text | :number_as_text => panic("this kind of field has no codes")
   }
 }

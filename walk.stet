@@ -3,6 +3,7 @@
 part collections, scalars, opaque
 
 import big
+import sorted { SortedMap, SortedSet }
 import system
 import time
 import type_parts { Array, Optional, Read, Refused, Slice }

@@ -1,4 +1,5 @@
 import profiles { Profile, Profiled }
+import sorted { SortedMap, SortedSet }
 import ./helpers { counts, field_at, key, paths }
 
 data Line { sku: Text, units: Int? }
@@ -130,4 +131,12 @@ test "each kind of collection records its size and all of its items" (
   map = Map.of(items, item => (item, item / 2))
   expect is_recorded(map, "[key]", map.keys())
   expect is_recorded(map, "[value]", map.values())
+
+  expect is_recorded(Heap<u8>.of(items, (a, b) => a < b), "[]", items)
+  expect is_recorded(SortedSet.of(items), "[]", set.keys())
+
+  var sorted_map = SortedMap<u8, u8>.new()
+  for item, half in map { _ = sorted_map.put(item, half) }
+  expect is_recorded(sorted_map, "[key]", map.keys())
+  expect is_recorded(sorted_map, "[value]", map.values())
 }

@@ -120,9 +120,20 @@ test "each kind of float sorts as a number, and its NaN is missing" (a: F64, b: 
 
 expect median(['é', 'a', 'z']) == :text("z")
 
+type Stock { names: List<Text>, counts: List<Int> }
+
+Stock is StandIn {
+  fn stand_in(self) -> Map<Text, Int> {
+    Map.of_pairs(List.filled_by(@names.size, at => (@names[at], @counts[at])))
+  }
+
+  fn from_stand_in(take counts: Map<Text, Int>) -> Stock? {
+    Stock { names: counts.keys(), counts: counts.values() }
+  }
+}
+
 test "a type that hides its fields goes by its stand-in" {
-  var stock = SortedMap<Text, Int>.new()
-  _ = stock.put("tea", 4)
+  stock = Stock { names: ["tea"], counts: [4] }
   expect field_at(profiles.of([Row { value: stock }], key), "value[value]").quantile(1)
     == :integer(4)
 }
