@@ -1,3 +1,4 @@
+import bitset { BitSet }
 import profiles { Profile, Profiled }
 import sorted { SortedMap, SortedSet }
 import ./helpers { counts, field_at, key, paths }
@@ -139,4 +140,10 @@ test "each kind of collection records its size and all of its items" (
   for item, half in map { _ = sorted_map.put(item, half) }
   expect is_recorded(sorted_map, "[key]", map.keys())
   expect is_recorded(sorted_map, "[value]", map.values())
+}
+
+test "a BitSet's items are its numbers" {
+  profile = profiles.of([BitSet.of([1, 2, 3, 100])], key)
+  expect field_at(profile, "").quantile(1) == :integer(4)
+  expect field_at(profile, "[]").quantile(1) == :integer(100)
 }
