@@ -140,6 +140,11 @@ test "each kind of collection records its size and all of its items" (
   for item, half in map { _ = sorted_map.put(item, half) }
   expect is_recorded(sorted_map, "[key]", map.keys())
   expect is_recorded(sorted_map, "[value]", map.values())
+
+  // A BitSet's numbers have no narrow range, so it's compared with a Set of the same type.
+  numbers = items.map(item => Size(item))
+  expect profiles.of([BitSet.of(numbers)], key).table()
+    == profiles.of([Set.of(numbers)], key).table()
 }
 
 test "a BitSet's items are its numbers" {
