@@ -77,6 +77,15 @@ SortedSet<T: Profiled + Key + Ordered> is Profiled {
   }
 }
 
+// Its stand-in has the words that it's stored in, and not its numbers.
+BitSet is Profiled {
+  fn describe(edit layout: Layout, path: Str, conditions: [Condition]) {
+    describe_items<Int>(edit layout, path, declared_sizes(conditions))
+  }
+
+  fn add_to(self, edit tally: Tally, at: Size) { add_items(@list(), edit tally, at) }
+}
+
 Heap<T: Profiled> is Profiled {
   fn describe(edit layout: Layout, path: Str, conditions: [Condition]) {
     describe_items<T>(edit layout, path, declared_sizes(conditions))

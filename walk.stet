@@ -3,6 +3,7 @@
 part collections, scalars, opaque
 
 import big
+import bitset { BitSet }
 import sorted { SortedMap, SortedSet }
 import system
 import time
