@@ -40,3 +40,9 @@ END
 expect_refusal 'not-printable' <<'END'
 fn main() { Console.print("{profiles.new_key()}") }
 END
+
+# A Url can't be printed, since it may hold a token, and a profile's table would print it.
+expect_refusal 'skip that field' <<'END'
+data Visit { link: Url }
+fn main() { Console.print(Profile<Visit>.new(profiles.new_key()).table()) }
+END
