@@ -57,6 +57,13 @@ every FromText is Profiled {
   fn add_to(self, edit tally: Tally, at: Size) { add_printed(self, edit tally, at) }
 }
 
+// Such as a Path. One that doesn't print, as a Url doesn't, may hold a secret that a table would
+// show.
+every SafeString + Shown is Profiled {
+  fn describe(edit layout: Layout, path: Str, _: [Condition]) { layout.add(path, :text) }
+  fn add_to(self, edit tally: Tally, at: Size) { tally.add_text(at, "{self}") }
+}
+
 every StandIn of Profiled is Profiled {
   fn describe(edit layout: Layout, path: Str, _: [Condition]) {
     Self.As.describe(edit layout, path, [])
