@@ -51,7 +51,7 @@ A `~` marks an estimate. [demo/main.stet](demo/main.stet) profiles a day's shard
 | In the type | Its paths |
 |-|-|
 | A nested record or a tuple | `customer` has only counts, and `customer.email` or `point.0` a part. |
-| A list, an array or a set | `prices` has the sizes, and `prices[]` the items. |
+| A list, an array, a set or a heap | `prices` has the sizes, and `prices[]` the items. |
 | A map | `tags` has the sizes, and there are `tags[key]` and `tags[value]`. |
 | A variant | `payment` has the cases, and `payment.voucher.code` what a case holds. |
 
@@ -59,13 +59,13 @@ A field gets a bitmap if its declared range has fewer values than a sketch has r
 
 | Written as | For example |
 |-|-|
-| Comparisons | `1 <= it <= 12`, `0 <= start < end <= 100`, `1 <= it.size <= 4`, `18 <= it.age <= 120` |
-| A pattern | `it is 0..=100`, `it is 1 \| 2 \| 4`, `weekday is none \| 1..=7` |
+| Comparisons | `1 <= it <= 12`, `0 <= start < end <= 100`, `'A' <= it <= 'F'`, `1 <= it.size <= 4`, `18 <= it.age <= 120` |
+| A pattern | `it is 0..=100`, `it is 1 \| 2 \| 4`, `weekday is none \| 1..=7`, `tutor?.age is none \| 18..=70` |
 | Those, joined by `and` or `or` | `1 <= a <= 5 and 1 <= b <= 5`, `1 <= it <= 12 and it != 3` |
 
-An end that's a named constant or arithmetic is only seen in a condition that does nothing but compare one field with its ends. So write `where 1 <= a <= top, 1 <= b <= top`, with a comma in place of `and`. If a range isn't seen, the field gets an estimate, and `bitmap_size()` is none.
+An end that's a named constant or arithmetic is only seen in a condition that does nothing but compare one field with its ends. So write `where 1 <= a <= top, 1 <= b <= top`, with a comma in place of `and`. Even then it isn't seen for a nested field such as `it.age`, for a Char, or for the size of a sorted map or set. If a range isn't seen, the field gets an estimate, and `bitmap_size()` is none.
 
-A type with private fields has to allow it, with `Order is Profiled { may read }`, and `{ may read; skip card }` leaves a field out. A profile keeps some of the values themselves, so guard it as you do the records.
+A type with private fields has to allow it, with `Order is Profiled { may read }`, and `{ may read; skip card }` leaves a field out. A `Url`, or another type that std won't print, has to be left out. A profile keeps some of the values themselves, so guard it as you do the records.
 
 ## Options and keys
 `Profile.new` and `profiles.of` also take `Options { precision, quantile_capacity }`. The default precision of 14 gives 16,384 registers and a standard error of 0.8%. The default capacity of 2,048 gives a rank error under 0.3% at four million values, and doubling it about halves that.
@@ -88,8 +88,8 @@ These hold for each call that returns. That a call doesn't panic is only tested.
 
 ## What's only tested
 - Each path has exactly one profile, there are no others, and each value goes to its own path's. Merged profiles of generated records are compared with a plain model, and each kind of collection with its own size and items.
-- Declared ranges are found, for each integer type and each form in the table above. For generated conditions, no value that meets one is outside the range that's found.
-- The whole number or the text that's kept for a value sorts as the value does, and turns back into it.
+- Declared ranges are found, for each integer type and each form in the table above. For generated conditions, no value that meets one is outside the range that's found. A range goes to the field that it names, through each kind of wrapper, and a record with a thousand ranges builds quickly.
+- The whole number or the text that's kept for a number, a time or a Char sorts as the value does, and turns back into it. Any other value that's kept as text sorts as that text, so the address 10.0.0.1 comes before 9.0.0.1.
 - Estimates are within three standard errors, and merging gives the same estimate as profiling the batches together.
 - The stated rank error is small, and so is a quantile sketch's memory.
 - A hash depends on every bit of the key and on the whole value. Values that are crafted against one key don't skew a count under another.
