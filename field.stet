@@ -165,7 +165,8 @@ pub fn Field.bitmap_size(self) -> Size? {
 }
 
 // Returns the value whose rank is `fraction * count`, rounded up, give or take `rank_error`. So 0.5
-// gives the median. Returns none if no value was present, or for a nested record.
+// gives the median, and 0 and 1 give exactly the least and the greatest. Returns none if no value
+// was present, or for a nested record.
 pub fn Field.quantile(self, fraction: Fraction) -> Value? {
   claim (result is none) == (@count == 0 or @summary is :counts_only)
   claim if result is some(value) {
@@ -193,6 +194,12 @@ pub fn Field.quantile(self, fraction: Fraction) -> Value? {
     :texts(_, quantiles) => @kind.value_of_text(quantiles.at_rank(rank))
   }
 }
+
+// Returns the least value that was present, in the quantiles' order. Returns none if there was
+// none, or for a nested record.
+pub fn Field.least(self) -> Value? { @quantile(0) }
+
+pub fn Field.greatest(self) -> Value? { @quantile(1) }
 
 // The most places by which a quantile can miss its rank among the sorted values.
 pub fn Field.rank_error(self) -> Size {

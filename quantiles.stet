@@ -12,6 +12,7 @@ part proofs/quantiles
 pub type Capacity = Size where it >= 2
 
 type Level<T: Owned> { weight: Size, values: List<T> }
+type Extremes<T: Owned> { least: T, greatest: T }
 
 // Every value that was added to a sketch, or to one that was merged into it. Only proofs keep this.
 pub spec data History<T: Exact> { values: List<T> }
@@ -25,6 +26,9 @@ pub type QuantileSketch<T: Ordered + Copy + Owned> {
   overcount: Size = 0,
   undercount: Size = 0,
 
+  // The levels may drop the least and the greatest value, so those are kept here.
+  extremes: Extremes<T>? = none,
+
   pub readonly added: ProofOnly<History<T>> = proof_only(History { values: [] }),
 }
   claim @levels.size >= 1 and every at, level in @levels { level.weight == 1 << at }
@@ -37,6 +41,20 @@ pub type QuantileSketch<T: Ordered + Copy + Owned> {
   claim every cut: Cut<T> {
     -@undercount <= weight_before(@levels, cut) - count_before(@added.values, cut) <= @overcount
   }
+
+  claim if @extremes is some(extremes) {
+    is_least(@added.values, extremes.least) and is_greatest(@added.values, extremes.greatest)
+  } else {
+    @count == 0
+  }
+
+pub spec fn is_least<T: Ordered + Exact>(values: [T], least: T) -> Bool {
+  values.has(least) and every value in values { least <= value }
+}
+
+pub spec fn is_greatest<T: Ordered + Exact>(values: [T], greatest: T) -> Bool {
+  values.has(greatest) and every value in values { value <= greatest }
+}
 
 // A place among sorted values. It's just after all that equal this one if the Bool is true, and
 // otherwise just before them.
@@ -76,6 +94,7 @@ pub fn QuantileSketch.add(edit self, take value: T) {
   claim @added.values == old @added.values + [old value]
 
   @added = proof_only(History { values: @added.values + [value] })
+  widen(edit @extremes, value)
   @levels[0].values.push(value)
   @count += 1
   if @levels[0].values.size >= @capacity { @compact_full_levels() }
@@ -117,21 +136,41 @@ pub fn QuantileSketch.merge(edit self, other: QuantileSketch<T>) {
   }
 
   @added = proof_only(History { values: @added.values + other.added.values })
+  if other.extremes is some(extremes) {
+    widen(edit @extremes, extremes.least)
+    widen(edit @extremes, extremes.greatest)
+  }
+
   @count += other.count
   @overcount += other.overcount
   @undercount += other.undercount
   @compact_full_levels()
 }
 
+fn widen<T: Ordered + Copy + Owned>(edit extremes: Extremes<T>?, value: T) {
+  if edit extremes is some(known) {
+    if value < known.least { known.least = value }
+    if value > known.greatest { known.greatest = value }
+  } else {
+    extremes = Extremes { least: value, greatest: value }
+  }
+}
+
 // The most places by which `at_rank` can miss. It's 0 until a level has filled.
 pub fn QuantileSketch.rank_error(self) -> Size { max(@overcount, @undercount) }
 
 // Returns a value that would be within `rank_error` places of this one, counting from 1, if all
-// that were added were sorted.
+// that were added were sorted. The first and the last are exact.
 pub fn QuantileSketch.at_rank(self, rank: Int) -> T {
   require 1 <= rank <= @count
   claim @added.values.has(result)
   claim is_near_rank(@added.values, result, rank, @rank_error())
+  claim if rank == 1 { is_least(@added.values, result) }
+  claim if rank == @count { is_greatest(@added.values, result) }
+
+  extremes = @extremes else panic("a value has been added")
+  if rank == 1 { return extremes.least }
+  if rank == @count { return extremes.greatest }
 
   var weighted = @levels.flat_map(level => level.values.map(value => (value, level.weight)))
   spec unsorted = weighted

@@ -53,6 +53,18 @@ test "merged sketches stay within the stated error" (
   for rank in 1..=sorted.size { expect is_close(merged, sorted, rank) }
 }
 
+test "the first and last ranks are exact after any merges" (
+  shards: List<List<Text>>,
+  capacity: SmallCapacity,
+) {
+  var merged = QuantileSketch<Text>.new(capacity)
+  for shard in shards { merged.merge(sketch_of(shard, capacity)) }
+
+  values = shards.flat_map(shard => shard)
+  if values.is_empty() { return }
+  expect merged.at_rank(1) == values.min() and merged.at_rank(values.size) == values.max()
+}
+
 test "a long stream has a small error and takes little memory, however it's ordered and split" {
   values = values_in(each(Order.all), 50_000)
   var sketch = QuantileSketch<Int>.new(256)

@@ -1,6 +1,6 @@
 // Compares profiles with a plain model, which flattens each record by hand and keeps every value.
 
-import profiles { Field, Fraction, Options, Profile }
+import profiles { Field, Fraction, Options, Profile, Value }
 import ./helpers { field_at, key }
 
 type Month = Int where 1 <= it <= 12
@@ -63,8 +63,8 @@ fn flatten(order: Order) -> List<(Str, Int?)> {
   cells
 }
 
-fn number_at(field: Field, fraction: Fraction) -> Int? {
-  match try field.quantile(fraction) {
+fn number_of(value: Value?) -> Int? {
+  match try value {
     :integer(number) => Int(number)
     :case(name) => ["pickup", "courier", "post"].find(name)
     else => none
@@ -72,7 +72,8 @@ fn number_at(field: Field, fraction: Fraction) -> Int? {
 }
 
 fn is_within_rank_error(field: Field, values: [Int], percent: Int) -> Bool {
-  answer = number_at(field, Fraction.units(percent * 10_000_000)) else return values.is_empty()
+  answer =
+    number_of(field.quantile(Fraction.units(percent * 10_000_000))) else return values.is_empty()
   rank = max(1, (percent * values.size).ceil_div(100))
   values.has(answer)
     and values.count(value => value < answer) < rank + field.rank_error()
@@ -96,6 +97,8 @@ test "merged profiles agree with the model" (shards: List<List<Order>>) {
     if records.has(path) { continue }
 
     expect (field.distinct() == :exact(Set.of(values).size)) == exact_paths.has(path)
+    expect number_of(field.least()) == values.min() and number_of(field.greatest()) == values.max()
+    expect field.quantile(0) == field.least() and field.quantile(1) == field.greatest()
     for percent in [0, 7, 50, 99, 100] { expect is_within_rank_error(field, values, percent) }
   }
 }
