@@ -1,0 +1,55 @@
+// Counts the commonest values in a fixed amount of memory. It's Misra and Gries's summary, merged
+// as in Agarwal and others' "Mergeable Summaries" (2012).
+//
+// Each value has a count until there are more of them than the capacity. Then all the counts are
+// lowered by the same amount, and those that run out are dropped. The error is the sum of those
+// amounts. It stays small, because each one is taken from more counts than the capacity.
+
+import ./quantiles { History }
+
+pub type Counter<T: Key + Ordered + Copy + Owned> {
+  pub readonly capacity: Size,
+  counts: Map<T, Size> = Map(),
+
+  // The most by which a count can be short. It's 0 until a value has been dropped.
+  pub readonly error: Size = 0,
+
+  pub readonly added: ProofOnly<History<T>> = proof_only(History { values: [] }),
+}
+
+pub fn Counter.new(capacity: Size) -> Counter<T> { Counter { capacity } }
+
+pub fn Counter.add(edit self, value: T) {
+  @added = proof_only(History { values: @added.values + [value] })
+  @counts.get_or_insert(value, 0) += 1
+  if @counts.size > @capacity {
+    lower(edit @counts, 1)
+    @error += 1
+  }
+}
+
+pub fn Counter.merge(edit self, other: Counter<T>) {
+  require other.capacity == @capacity
+
+  for value, count in other.counts { @counts.get_or_insert(value, 0) += count }
+  @added = proof_only(History { values: @added.values + other.added.values })
+  @error += other.error
+  if @counts.size > @capacity {
+    // This is the highest count that there's no room for.
+    amount = @counts.values().sorted()[@counts.size - @capacity - 1]
+    lower(edit @counts, amount)
+    @error += amount
+  }
+}
+
+fn lower<T: Key>(edit counts: Map<T, Size>, amount: Size) {
+  counts.retain((_, count) => count > amount)
+  for _, edit count in counts { count -= amount }
+}
+
+// Returns each value that has a count. The highest count is first, and ties go to the lesser value.
+pub fn Counter.commonest(self) -> List<(T, Size)> {
+  var listed = @counts.map((value, count) => (value, count))
+  listed.sort_with((a, b) => a.1 > b.1 or (a.1 == b.1 and a.0 < b.0))
+  listed
+}
