@@ -4,10 +4,13 @@ part proofs/field
 
 import ./bitmap { Bitmap }
 import ./bounds { Bounds }
+import ./counter { Counter }
 import ./hash_key { HashKey }
 import ./hyperloglog { HyperLogLog, Precision, register_count }
 import ./quantiles { Capacity, QuantileSketch, is_near_rank }
 import ./values { Kind, Value }
+
+pub type CommonCapacity = Size where it >= 1
 
 pub data Options {
   // A distinct-count sketch has 2^precision registers. The default's standard error is 0.8%.
@@ -15,6 +18,9 @@ pub data Options {
 
   // How many values fill a level of a quantile sketch. Doubling it about halves the rank error.
   quantile_capacity: Capacity = 2048,
+
+  // How many different values a field with no bitmap can count in full, and the most that it lists.
+  common_capacity: CommonCapacity = 1000,
 }
 
 // This is a Decimal because a float would miss some ranks: 0.07 * 100.0 is more than 7.
@@ -37,11 +43,13 @@ pub fn DistinctCount.count(self) -> Int {
   }
 }
 
+pub data CommonValue { value: Value, count: Size }
+
 type Summary =
   | counts_only
-  | narrow_numbers(low: i128, seen: Bitmap, quantiles: QuantileSketch<i128>)
-  | numbers(sketch: HyperLogLog, quantiles: QuantileSketch<i128>)
-  | texts(sketch: HyperLogLog, quantiles: QuantileSketch<Text>)
+  | narrow_numbers(low: i128, seen: Bitmap, quantiles: QuantileSketch<i128>, common: Counter<i128>)
+  | numbers(sketch: HyperLogLog, quantiles: QuantileSketch<i128>, common: Counter<i128>)
+  | texts(sketch: HyperLogLog, quantiles: QuantileSketch<Text>, common: Counter<Text>)
 
 pub type Field {
   pub readonly path: Text,
@@ -56,7 +64,7 @@ pub type Field {
   claim @summary is :counts_only or @count == @codes().size + @texts().size
 
   // A bitmap has a bit for each code that was added, and no other bit is set.
-  claim if @summary is :narrow_numbers(low, seen, quantiles) {
+  claim if @summary is :narrow_numbers(low, seen, quantiles, _) {
     codes = quantiles.added.values
     every code in codes { low <= code < low + seen.size }
       and every position in 0..seen.size { seen.has(position) == codes.has(low + position) }
@@ -65,13 +73,13 @@ pub type Field {
 // The codes that were added to a field, in order. Only proofs have these, and the texts.
 internal spec fn Field.codes(self) -> [i128] {
   match @summary {
-    :narrow_numbers(_, _, quantiles) | :numbers(_, quantiles) => quantiles.added.values
-    :counts_only | :texts(_, _) => []
+    :narrow_numbers(_, _, quantiles, _) | :numbers(_, quantiles, _) => quantiles.added.values
+    :counts_only | :texts(_, _, _) => []
   }
 }
 
 internal spec fn Field.texts(self) -> [Text] {
-  if @summary is :texts(_, quantiles) { quantiles.added.values } else { [] }
+  if @summary is :texts(_, quantiles, _) { quantiles.added.values } else { [] }
 }
 
 internal spec fn Field.is_empty(self) -> Bool {
@@ -114,15 +122,15 @@ internal fn Field.new(take path: Text, take kind: Kind, bounds: Bounds, options:
   claim result.path == old path and result.kind == old kind and result.is_empty()
   claim result.has_bitmap_for(bounds, options)
 
-  Options { precision, quantile_capacity } = options
+  Options { precision, quantile_capacity, common_capacity } = options
   summary: Summary = if kind is :record {
     :counts_only
   } else if kind is :text | :number_as_text {
-    :texts(HyperLogLog(precision), QuantileSketch(quantile_capacity))
+    :texts(HyperLogLog(precision), QuantileSketch(quantile_capacity), Counter(common_capacity))
   } else if bounds.size_under(register_count(precision)) is some(size) {
-    :narrow_numbers(bounds.low, Bitmap(size), QuantileSketch(quantile_capacity))
+    :narrow_numbers(bounds.low, Bitmap(size), QuantileSketch(quantile_capacity), Counter(size))
   } else {
-    :numbers(HyperLogLog(precision), QuantileSketch(quantile_capacity))
+    :numbers(HyperLogLog(precision), QuantileSketch(quantile_capacity), Counter(common_capacity))
   }
 
   Field { path, kind, summary }
@@ -137,7 +145,7 @@ internal spec fn distinct_count(codes: [i128]) -> Int {
 
 // Returns how many different values were present, or none for a nested record.
 pub fn Field.distinct(self) -> DistinctCount? {
-  claim if @summary is :narrow_numbers(low, seen, _) {
+  claim if @summary is :narrow_numbers(low, seen, _, _) {
     result is some(:exact(count))
       and count == range_list(0, seen.size).count(position => @codes().has(low + position))
   } else {
@@ -149,11 +157,11 @@ pub fn Field.distinct(self) -> DistinctCount? {
 
   match @summary {
     :counts_only => none
-    :narrow_numbers(low, seen, _) => {
+    :narrow_numbers(low, seen, _, _) => {
       proof positions_count_distinct(@codes(), low, seen.size)
       :exact(seen.count())
     }
-    :numbers(sketch, _) | :texts(sketch, _) =>
+    :numbers(sketch, _, _) | :texts(sketch, _, _) =>
       // An estimate can overshoot, but there can't be more distinct values than values.
       :estimate(sketch.estimate().round().to_int_clamped(0, @count))
   }
@@ -161,7 +169,7 @@ pub fn Field.distinct(self) -> DistinctCount? {
 
 // Returns how many bits the field's bitmap has, or none if it has no bitmap.
 pub fn Field.bitmap_size(self) -> Size? {
-  if @summary is :narrow_numbers(_, seen, _) { seen.size } else { none }
+  if @summary is :narrow_numbers(_, seen, _, _) { seen.size } else { none }
 }
 
 // Returns the value whose rank is `fraction * count`, rounded up, give or take `rank_error`. So 0.5
@@ -171,7 +179,7 @@ pub fn Field.quantile(self, fraction: Fraction) -> Value? {
   claim (result is none) == (@count == 0 or @summary is :counts_only)
   claim if result is some(value) {
     rank = rank_of(fraction, @count)
-    if @summary is :texts(_, _) {
+    if @summary is :texts(_, _, _) {
       any text in @texts() {
         identical(value, @kind.value_of_text(text))
           and is_near_rank(@texts(), text, rank, @rank_error())
@@ -189,9 +197,9 @@ pub fn Field.quantile(self, fraction: Fraction) -> Value? {
   rank = rank_of(fraction, @count)
   match @summary {
     :counts_only => none
-    :narrow_numbers(_, _, quantiles) | :numbers(_, quantiles) =>
+    :narrow_numbers(_, _, quantiles, _) | :numbers(_, quantiles, _) =>
       @kind.value_of_code(quantiles.at_rank(rank))
-    :texts(_, quantiles) => @kind.value_of_text(quantiles.at_rank(rank))
+    :texts(_, quantiles, _) => @kind.value_of_text(quantiles.at_rank(rank))
   }
 }
 
@@ -205,8 +213,28 @@ pub fn Field.greatest(self) -> Value? { @quantile(1) }
 pub fn Field.rank_error(self) -> Size {
   match @summary {
     :counts_only => 0
-    :narrow_numbers(_, _, quantiles) | :numbers(_, quantiles) => quantiles.rank_error()
-    :texts(_, quantiles) => quantiles.rank_error()
+    :narrow_numbers(_, _, quantiles, _) | :numbers(_, quantiles, _) => quantiles.rank_error()
+    :texts(_, quantiles, _) => quantiles.rank_error()
+  }
+}
+
+// Returns the commonest values. The highest count is first, and ties go to the lesser value.
+pub fn Field.commonest(self) -> List<CommonValue> {
+  match @summary {
+    :counts_only => []
+    :narrow_numbers(_, _, _, common) | :numbers(_, _, common) => common.commonest()
+      .map(((code, count)) => CommonValue { value: @kind.value_of_code(code), count })
+    :texts(_, _, common) => common.commonest()
+      .map(((text, count)) => CommonValue { value: @kind.value_of_text(text), count })
+  }
+}
+
+// The most by which a listed count can be short, and the most times that any other value occurred.
+pub fn Field.count_error(self) -> Size {
+  match @summary {
+    :counts_only => 0
+    :narrow_numbers(_, _, _, common) | :numbers(_, _, common) => common.error
+    :texts(_, _, common) => common.error
   }
 }
 
@@ -239,15 +267,17 @@ internal fn Field.add_code(edit self, code: i128, key: HashKey) {
   claim @is_like(old self) and @texts() == (old self).texts()
 
   match edit @summary {
-    :narrow_numbers(low, seen, quantiles) => {
+    :narrow_numbers(low, seen, quantiles, common) => {
       seen.add(Int(code - low))
       quantiles.add(code)
+      common.add(code)
     }
-    :numbers(sketch, quantiles) => {
+    :numbers(sketch, quantiles, common) => {
       sketch.add(key.hash_number(code))
       quantiles.add(code)
+      common.add(code)
     }
-    :counts_only | :texts(_, _) => panic("this kind of field has no codes")
+    :counts_only | :texts(_, _, _) => panic("this kind of field has no codes")
   }
 
   @count += 1
@@ -258,9 +288,10 @@ internal fn Field.add_text(edit self, text: Str, key: HashKey) {
   claim @count == old @count + 1 and @missing == old @missing
   claim @is_like(old self) and @codes() == (old self).codes()
 
-  :texts(sketch, quantiles) = edit @summary else panic("this kind of field has no texts")
+  :texts(sketch, quantiles, common) = edit @summary else panic("this kind of field has no texts")
   sketch.add(key.hash_text(text))
   quantiles.add(text)
+  common.add(text)
   @count += 1
 }
 
@@ -270,21 +301,25 @@ internal fn Field.merge(edit self, other: Field) {
 
   match edit @summary {
     :counts_only => if other.summary is not :counts_only { panic(unlike_fields) }
-    :narrow_numbers(low, seen, quantiles) => {
-      :narrow_numbers(its_low, more_seen, more_quantiles) = other.summary else panic(unlike_fields)
+    :narrow_numbers(low, seen, quantiles, common) => {
+      :narrow_numbers(its_low, more_seen, more_quantiles, more_common) =
+        other.summary else panic(unlike_fields)
       if its_low != low { panic(unlike_fields) }
       seen.merge(more_seen)
       quantiles.merge(more_quantiles)
+      common.merge(more_common)
     }
-    :numbers(sketch, quantiles) => {
-      :numbers(more_sketch, more_quantiles) = other.summary else panic(unlike_fields)
+    :numbers(sketch, quantiles, common) => {
+      :numbers(more_sketch, more_quantiles, more_common) = other.summary else panic(unlike_fields)
       sketch.merge(more_sketch)
       quantiles.merge(more_quantiles)
+      common.merge(more_common)
     }
-    :texts(sketch, quantiles) => {
-      :texts(more_sketch, more_quantiles) = other.summary else panic(unlike_fields)
+    :texts(sketch, quantiles, common) => {
+      :texts(more_sketch, more_quantiles, more_common) = other.summary else panic(unlike_fields)
       sketch.merge(more_sketch)
       quantiles.merge(more_quantiles)
+      common.merge(more_common)
     }
   }
 

@@ -57,19 +57,27 @@ test "an estimate is never more than the count" {
 }
 
 // README.md gives these, and what they mean for the errors.
-expect Options {} == Options { precision: 14, quantile_capacity: 2048 }
+expect Options {} == Options { precision: 14, quantile_capacity: 2048, common_capacity: 1000 }
 
 test "every sketch is as large as the options say" {
-  options = Options { precision: each(4, 18), quantile_capacity: each(2, 5000) }
+  options = Options {
+    precision: each(4, 18),
+    quantile_capacity: each(2, 5000),
+    common_capacity: each(1, 7000),
+  }
+
   (precision, capacity) = (options.precision, options.quantile_capacity)
 
-  expect Field.new("n", :integer, unbounded, options).summary is :numbers(sketch, quantiles)
+  expect Field.new("n", :integer, unbounded, options).summary is :numbers(sketch, quantiles, common)
+    and common.capacity == options.common_capacity
     and sketch.precision == precision
     and quantiles.capacity == capacity
-  expect Field.new("t", :text, unbounded, options).summary is :texts(text_sketch, texts)
+  expect Field.new("t", :text, unbounded, options).summary
+      is :texts(text_sketch, texts, common_texts)
+    and common_texts.capacity == options.common_capacity
     and text_sketch.precision == precision
     and texts.capacity == capacity
   expect Field.new("b", :bool, Bounds { low: 0, high: 1 }, options).summary
-      is :narrow_numbers(_, _, flags)
+      is :narrow_numbers(_, _, flags, _)
     and flags.capacity == capacity
 }

@@ -1,5 +1,5 @@
-// Profiles every field of any record type: how many values are missing, how many are distinct, and
-// where their quantiles fall.
+// Profiles every field of any record type: how many values are missing, how many are distinct,
+// where their extremes and quantiles fall, and which are commonest.
 
 pub module
 
@@ -14,6 +14,8 @@ import ./values
 import ./walk
 
 pub type Capacity = quantiles.Capacity
+pub type CommonCapacity = field.CommonCapacity
+pub type CommonValue = field.CommonValue
 pub type DistinctCount = field.DistinctCount
 pub type Field = field.Field
 pub type Fraction = field.Fraction

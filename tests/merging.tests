@@ -44,7 +44,11 @@ test "a merge with another key or other options is refused, and changes nothing"
   before = totals(profile)
 
   expect profile.merge(profiles.of([event(2)], HashKey.from_bytes([2; 16]))) fails :different_keys
-  options = each(Options { precision: 13 }, Options { quantile_capacity: 100 })
+  options = each(
+    Options { precision: 13 },
+    Options { quantile_capacity: 100 },
+    Options { common_capacity: 999 },
+  )
   expect profile.merge(profiles.of([event(2)], key, options)) fails :different_options
   expect totals(profile) == before
 }

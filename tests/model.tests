@@ -80,8 +80,25 @@ fn is_within_rank_error(field: Field, values: [Int], percent: Int) -> Bool {
     and values.count(value => value <= answer) >= rank - field.rank_error()
 }
 
-test "merged profiles agree with the model" (shards: List<List<Order>>) {
-  options = Options { precision: 9, quantile_capacity: 3 }
+fn is_within_count_error(field: Field, values: [Int]) -> Bool {
+  listed = field.commonest()
+    .map(common => (number_of(common.value) else panic("it's a number"), common.count))
+  counts = Map.of_pairs(listed)
+  counts.size == listed.size
+    and listed.map(((value, count)) => (-count, value)).is_sorted()
+    and listed.all(((value, _)) => values.has(value))
+    and values.all(value => {
+      0 <= values.count(other => other == value) - (counts.get(value) else 0) <= field.count_error()
+    })
+}
+
+type SmallCapacity = Int where 1 <= it <= 8
+
+test "merged profiles agree with the model" (
+  shards: List<List<Order>>,
+  common_capacity: SmallCapacity,
+) {
+  options = Options { precision: 9, quantile_capacity: 3, common_capacity }
   var profile = Profile<Order>.new(key, options)
   for shard in shards { profile.merge(profiles.of(shard, key, options)) }
 
@@ -97,6 +114,14 @@ test "merged profiles agree with the model" (shards: List<List<Order>>) {
     if records.has(path) { continue }
 
     expect (field.distinct() == :exact(Set.of(values).size)) == exact_paths.has(path)
+    expect is_within_count_error(field, values)
+    if exact_paths.has(path) or Set.of(values).size <= common_capacity {
+      expect field.count_error() == 0
+    } else {
+      expect field.commonest().size <= common_capacity
+      expect 0 < field.count_error() <= values.size / (common_capacity + 1)
+    }
+
     expect number_of(field.least()) == values.min() and number_of(field.greatest()) == values.max()
     expect field.quantile(0) == field.least() and field.quantile(1) == field.greatest()
     for percent in [0, 7, 50, 99, 100] { expect is_within_rank_error(field, values, percent) }

@@ -1,0 +1,82 @@
+import big
+import profiles { Field, Options, Profile, Profiled }
+import ./helpers { counts, field_at, key }
+
+fn field_of<T: Profiled>(values: [T], options: Options = Options {}) -> Field {
+  field_at(profiles.of(values, key, options), "")
+}
+
+fn listed(field: Field) -> List<Text> {
+  field.commonest().map(common => "{common.value} x{common.count}")
+}
+
+test "a number that stands for a missing age is listed first" {
+  field = field_of<Int?>([30, -999, 41, -999, none, 30, -999, 25])
+  expect field.count == 7 and field.missing == 1 and field.bitmap_size() is none
+  expect field.least() == :integer(-999) and field.greatest() == :integer(41)
+  expect field.quantile(0.5) == :integer(25)
+  expect listed(field) == ["-999 x3", "30 x2", "25 x1", "41 x1"]
+  expect field.count_error() == 0 and field.rank_error() == 0
+}
+
+const two = Options { common_capacity: 2 }
+
+fn letters(text: Str, options: Options = two) -> Profile<Text> {
+  profiles.of(text.char_list().map(letter => "{letter}"), key, options)
+}
+
+test "two batches that each fit can have too many values together" {
+  var profile = letters("aaab")
+  profile.merge(letters("aaac"))
+
+  field = field_at(profile, "")
+  expect field.distinct() is some(:estimate(_)) and field.count_error() is 1 | 2
+  common = field.commonest()
+  expect common.size <= 2 and common[0].value == :text("a")
+  expect 6 - field.count_error() <= common[0].count <= 6
+}
+
+test "two batches that share their values still fit" {
+  var profile = letters("aaab")
+  profile.merge(letters("bb"))
+  expect listed(field_at(profile, "")) == ["a x3", "b x3"]
+}
+
+test "a profile with another common capacity is refused" {
+  var profile = letters("aaab")
+  expect profile.merge(letters("bb", Options { common_capacity: 3 })) fails :different_options
+  expect listed(field_at(profile, "")) == ["a x3", "b x1"] and profile.count() == 4
+}
+
+type Percent = Int where 0 <= it <= 100
+
+test "a field with a bitmap lists every value, whatever the capacities" {
+  values = List.filled_by(110, at => Percent(min(at, 100)))
+  field = field_of(values, Options { common_capacity: 2, quantile_capacity: 2 })
+  expect field.bitmap_size() == 101 and field.commonest().size == 101
+  expect listed(field)[..3] == ["100 x10", "0 x1", "1 x1"] and field.count_error() == 0
+}
+
+test "the two zeros are listed as one, and NaN isn't listed" {
+  profile = profiles.of([0.0, -0.0, F64.nan(), 2.5], key)
+  expect counts(profile, "") == (3, 1)
+  expect listed(field_at(profile, "")) == ["0 x2", "2.5 x1"]
+}
+
+data Sensor { fault: Int? }
+data Reading { sensor: Sensor }
+
+test "a nested record, and a field that's always missing, list nothing" {
+  profile = profiles.of([Reading { sensor: Sensor { fault: none } }], key)
+  field = field_at(profile, each("sensor", "sensor.fault"))
+  expect field.commonest().is_empty() and field.count_error() == 0
+}
+
+type Portion = small | medium | large
+
+test "ties are in the quantiles' order, and not in that of the values' texts" {
+  expect listed(field_of([Portion.large, :medium, :small])) == ["small x1", "medium x1", "large x1"]
+  expect listed(field_of([10, -2, 9].map(number => big.Integer.from_int(number))))
+    == ["-2 x1", "9 x1", "10 x1"]
+  expect listed(field_of([1.5, -0.5, -10.0])) == ["-10 x1", "-0.5 x1", "1.5 x1"]
+}
