@@ -5,7 +5,7 @@
 // lowered by the same amount, and those that run out are dropped. The error is the sum of those
 // amounts. It stays small, because each one is taken from more counts than the capacity.
 
-import ./quantiles { History }
+import ./quantiles { History, weighted_at_rank }
 
 pub type Counter<T: Key + Ordered + Copy + Owned> {
   pub readonly capacity: Size,
@@ -52,4 +52,18 @@ pub fn Counter.commonest(self) -> List<(T, Size)> {
   var listed = @counts.map((value, count) => (value, count))
   listed.sort_with((a, b) => a.1 > b.1 or (a.1 == b.1 and a.0 < b.0))
   listed
+}
+
+// Says whether every value that was added still has its true count.
+pub fn Counter.is_exact(self) -> Bool { @error == 0 }
+
+// Returns how many values have a count.
+pub fn Counter.size(self) -> Size { @counts.size }
+
+// Returns the value that would be at this place, counting from 1, if all that were added were
+// sorted.
+pub fn Counter.at_rank(self, rank: Int) -> T {
+  require @is_exact()
+
+  weighted_at_rank(@counts.map((value, count) => (value, count)), rank)
 }

@@ -31,6 +31,12 @@ test "one value too many lowers every count" {
   expect counter.commonest() == [(1, 2)] and counter.error == 1
 }
 
+test "an exact counter has the value at each rank" (values: List<Few>) {
+  counter = counter_of(values, 9)
+  expect counter.is_exact() and counter.size() == Set.of(values).size
+  for at, value in values.sorted() { expect counter.at_rank(at + 1) == value }
+}
+
 type Step = add(Few) | merge(List<Few>) | merge_into(List<Few>) | merge_itself
 
 test "counts are within the error after any adds and merges" (

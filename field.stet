@@ -45,9 +45,11 @@ pub fn DistinctCount.count(self) -> Int {
 
 pub data CommonValue { value: Value, count: Size }
 
+// The sketches only answer once `common` has had to drop a value. Beside a bitmap, it has room for
+// the whole range, and so never does.
 type Summary =
   | counts_only
-  | narrow_numbers(low: i128, seen: Bitmap, quantiles: QuantileSketch<i128>, common: Counter<i128>)
+  | narrow_numbers(low: i128, seen: Bitmap, common: Counter<i128>)
   | numbers(sketch: HyperLogLog, quantiles: QuantileSketch<i128>, common: Counter<i128>)
   | texts(sketch: HyperLogLog, quantiles: QuantileSketch<Text>, common: Counter<Text>)
 
@@ -64,8 +66,8 @@ pub type Field {
   claim @summary is :counts_only or @count == @codes().size + @texts().size
 
   // A bitmap has a bit for each code that was added, and no other bit is set.
-  claim if @summary is :narrow_numbers(low, seen, quantiles, _) {
-    codes = quantiles.added.values
+  claim if @summary is :narrow_numbers(low, seen, common) {
+    codes = common.added.values
     every code in codes { low <= code < low + seen.size }
       and every position in 0..seen.size { seen.has(position) == codes.has(low + position) }
   }
@@ -73,13 +75,13 @@ pub type Field {
 // The codes that were added to a field, in order. Only proofs have these, and the texts.
 internal spec fn Field.codes(self) -> [i128] {
   match @summary {
-    :narrow_numbers(_, _, quantiles, _) | :numbers(_, quantiles, _) => quantiles.added.values
+    :narrow_numbers(_, _, common) | :numbers(_, _, common) => common.added.values
     :counts_only | :texts(_, _, _) => []
   }
 }
 
 internal spec fn Field.texts(self) -> [Text] {
-  if @summary is :texts(_, quantiles, _) { quantiles.added.values } else { [] }
+  if @summary is :texts(_, _, common) { common.added.values } else { [] }
 }
 
 internal spec fn Field.is_empty(self) -> Bool {
@@ -128,7 +130,7 @@ internal fn Field.new(take path: Text, take kind: Kind, bounds: Bounds, options:
   } else if kind is :text | :number_as_text {
     :texts(HyperLogLog(precision), QuantileSketch(quantile_capacity), Counter(common_capacity))
   } else if bounds.size_under(register_count(precision)) is some(size) {
-    :narrow_numbers(bounds.low, Bitmap(size), QuantileSketch(quantile_capacity), Counter(size))
+    :narrow_numbers(bounds.low, Bitmap(size), Counter(size))
   } else {
     :numbers(HyperLogLog(precision), QuantileSketch(quantile_capacity), Counter(common_capacity))
   }
@@ -136,31 +138,35 @@ internal fn Field.new(take path: Text, take kind: Kind, bounds: Bounds, options:
   Field { path, kind, summary }
 }
 
-// Counts each code the first time that it appears.
-internal spec fn distinct_count(codes: [i128]) -> Int {
-  last = codes.last() else return 0
-  earlier = codes[..codes.size - 1]
+// Counts each value the first time that it appears.
+internal spec fn distinct_count<T: Equal + Exact>(values: [T]) -> Int {
+  last = values.last() else return 0
+  earlier = values[..values.size - 1]
   distinct_count(earlier) + if earlier.has(last) { 0 } else { 1 }
 }
 
 // Returns how many different values were present, or none for a nested record.
 pub fn Field.distinct(self) -> DistinctCount? {
-  claim if @summary is :narrow_numbers(low, seen, _, _) {
+  claim if @summary is :narrow_numbers(low, seen, _) {
     result is some(:exact(count))
       and count == range_list(0, seen.size).count(position => @codes().has(low + position))
-  } else {
-    result is not some(:exact(_))
   }
 
-  claim if result is some(:exact(count)) { count == distinct_count(@codes()) }
+  claim (result is some(:exact(_))) == (@summary is not :counts_only and @count_error() == 0)
+  claim if result is some(:exact(count)) {
+    count == distinct_count(@codes()) + distinct_count(@texts())
+  }
+
   claim if result is some(:estimate(count)) { 0 <= count <= @count }
 
   match @summary {
     :counts_only => none
-    :narrow_numbers(low, seen, _, _) => {
+    :narrow_numbers(low, seen, _) => {
       proof positions_count_distinct(@codes(), low, seen.size)
       :exact(seen.count())
     }
+    :numbers(_, _, common) if common.is_exact() => :exact(common.size())
+    :texts(_, _, common) if common.is_exact() => :exact(common.size())
     :numbers(sketch, _, _) | :texts(sketch, _, _) =>
       // An estimate can overshoot, but there can't be more distinct values than values.
       :estimate(sketch.estimate().round().to_int_clamped(0, @count))
@@ -169,7 +175,7 @@ pub fn Field.distinct(self) -> DistinctCount? {
 
 // Returns how many bits the field's bitmap has, or none if it has no bitmap.
 pub fn Field.bitmap_size(self) -> Size? {
-  if @summary is :narrow_numbers(_, seen, _, _) { seen.size } else { none }
+  if @summary is :narrow_numbers(_, seen, _) { seen.size } else { none }
 }
 
 // Returns the value whose rank is `fraction * count`, rounded up, give or take `rank_error`. So 0.5
@@ -197,10 +203,18 @@ pub fn Field.quantile(self, fraction: Fraction) -> Value? {
   rank = rank_of(fraction, @count)
   match @summary {
     :counts_only => none
-    :narrow_numbers(_, _, quantiles, _) | :numbers(_, quantiles, _) =>
-      @kind.value_of_code(quantiles.at_rank(rank))
-    :texts(_, quantiles, _) => @kind.value_of_text(quantiles.at_rank(rank))
+    :narrow_numbers(_, _, common) => @kind.value_of_code(common.at_rank(rank))
+    :numbers(_, quantiles, common) => @kind.value_of_code(at_rank(quantiles, common, rank))
+    :texts(_, quantiles, common) => @kind.value_of_text(at_rank(quantiles, common, rank))
   }
+}
+
+fn at_rank<T: Key + Ordered + Copy + Owned>(
+  quantiles: QuantileSketch<T>,
+  common: Counter<T>,
+  rank: Int,
+) -> T {
+  if common.is_exact() { common.at_rank(rank) } else { quantiles.at_rank(rank) }
 }
 
 // Returns the least value that was present, in the quantiles' order. Returns none if there was
@@ -212,9 +226,9 @@ pub fn Field.greatest(self) -> Value? { @quantile(1) }
 // The most places by which a quantile can miss its rank among the sorted values.
 pub fn Field.rank_error(self) -> Size {
   match @summary {
-    :counts_only => 0
-    :narrow_numbers(_, _, quantiles, _) | :numbers(_, quantiles, _) => quantiles.rank_error()
-    :texts(_, quantiles, _) => quantiles.rank_error()
+    :counts_only | :narrow_numbers(_, _, _) => 0
+    :numbers(_, quantiles, common) => if common.is_exact() { 0 } else { quantiles.rank_error() }
+    :texts(_, quantiles, common) => if common.is_exact() { 0 } else { quantiles.rank_error() }
   }
 }
 
@@ -222,7 +236,7 @@ pub fn Field.rank_error(self) -> Size {
 pub fn Field.commonest(self) -> List<CommonValue> {
   match @summary {
     :counts_only => []
-    :narrow_numbers(_, _, _, common) | :numbers(_, _, common) => common.commonest()
+    :narrow_numbers(_, _, common) | :numbers(_, _, common) => common.commonest()
       .map(((code, count)) => CommonValue { value: @kind.value_of_code(code), count })
     :texts(_, _, common) => common.commonest()
       .map(((text, count)) => CommonValue { value: @kind.value_of_text(text), count })
@@ -233,7 +247,7 @@ pub fn Field.commonest(self) -> List<CommonValue> {
 pub fn Field.count_error(self) -> Size {
   match @summary {
     :counts_only => 0
-    :narrow_numbers(_, _, _, common) | :numbers(_, _, common) => common.error
+    :narrow_numbers(_, _, common) | :numbers(_, _, common) => common.error
     :texts(_, _, common) => common.error
   }
 }
@@ -267,9 +281,8 @@ internal fn Field.add_code(edit self, code: i128, key: HashKey) {
   claim @is_like(old self) and @texts() == (old self).texts()
 
   match edit @summary {
-    :narrow_numbers(low, seen, quantiles, common) => {
+    :narrow_numbers(low, seen, common) => {
       seen.add(Int(code - low))
-      quantiles.add(code)
       common.add(code)
     }
     :numbers(sketch, quantiles, common) => {
@@ -301,12 +314,10 @@ internal fn Field.merge(edit self, other: Field) {
 
   match edit @summary {
     :counts_only => if other.summary is not :counts_only { panic(unlike_fields) }
-    :narrow_numbers(low, seen, quantiles, common) => {
-      :narrow_numbers(its_low, more_seen, more_quantiles, more_common) =
-        other.summary else panic(unlike_fields)
+    :narrow_numbers(low, seen, common) => {
+      :narrow_numbers(its_low, more_seen, more_common) = other.summary else panic(unlike_fields)
       if its_low != low { panic(unlike_fields) }
       seen.merge(more_seen)
-      quantiles.merge(more_quantiles)
       common.merge(more_common)
     }
     :numbers(sketch, quantiles, common) => {

@@ -22,7 +22,7 @@ test "a field of numbers has counts and quantiles" {
   var field = field_of([30, -10, 20, 20, 50])
   field.add_missing()
   expect field.count == 5 and field.missing == 1
-  expect field.distinct() == :estimate(4)
+  expect field.distinct() == :exact(4)
   expect field.quantile(0) == :integer(-10)
   expect field.quantile(0.5) == :integer(20)
   expect field.quantile(0.99) == :integer(50)
@@ -32,13 +32,13 @@ test "a field of numbers has counts and quantiles" {
 test "a field of text has quantiles in byte order" {
   var field = Field.new("t", :text, unbounded, Options {})
   for text in ["pear", "", "fig", "fig", "Quince"] { field.add_text(text, key) }
-  expect field.distinct() == :estimate(4)
+  expect field.distinct() == :exact(4)
   expect field.quantile(0.4) == :text("Quince")
   expect field.quantile(1) == :text("pear")
 }
 
 test "an empty field has no quantiles" {
-  expect field_of([]).distinct() == :estimate(0)
+  expect field_of([]).distinct() == :exact(0)
   expect field_of([]).quantile(0.5) is none
 }
 
@@ -49,7 +49,8 @@ test "a nested record only has counts" {
 }
 
 test "an estimate is never more than the count" {
-  var field = Field.new("n", :integer, unbounded, Options { precision: 4 })
+  var field = Field.new("n", :integer, unbounded, Options { precision: 4, common_capacity: 1 })
+  field.add_code(-1, key)
   for number in 0..500 {
     field.add_code(number, key)
     expect field.distinct() is some(:estimate(estimate)) and 1 <= estimate <= field.count
@@ -78,6 +79,6 @@ test "every sketch is as large as the options say" {
     and text_sketch.precision == precision
     and texts.capacity == capacity
   expect Field.new("b", :bool, Bounds { low: 0, high: 1 }, options).summary
-      is :narrow_numbers(_, _, flags, _)
-    and flags.capacity == capacity
+      is :narrow_numbers(_, _, flags)
+    and flags.capacity == 2
 }

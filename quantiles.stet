@@ -58,7 +58,7 @@ pub spec fn is_greatest<T: Ordered + Exact>(values: [T], greatest: T) -> Bool {
 
 // A place among sorted values. It's just after all that equal this one if the Bool is true, and
 // otherwise just before them.
-type Cut<T> = (T, Bool)
+pub type Cut<T> = (T, Bool)
 
 spec fn precedes<T: Ordered + Exact>(value: T, cut: Cut<T>) -> Bool {
   (pivot, is_after) = cut
@@ -172,14 +172,27 @@ pub fn QuantileSketch.at_rank(self, rank: Int) -> T {
   if rank == 1 { return extremes.least }
   if rank == @count { return extremes.greatest }
 
-  var weighted = @levels.flat_map(level => level.values.map(value => (value, level.weight)))
-  spec unsorted = weighted
-  weighted.sort()
+  weighted = @levels.flat_map(level => level.values.map(value => (value, level.weight)))
   prove every cut: Cut<T> { pairs_before(weighted, cut) == weight_before(@levels, cut) } by {
     flattening_keeps_weight(@levels, cut)
-    prove pairs_before(weighted, cut) == pairs_before(unsorted, cut)
   }
 
+  weighted_at_rank(weighted, rank)
+}
+
+pub spec fn pairs_before<T: Ordered + Exact>(pairs: [(T, Size)], cut: Cut<T>) -> Int {
+  pairs.sum(pair => if precedes(pair.0, cut) { pair.1 } else { 0 })
+}
+
+// Returns the value at this rank, counting from 1, if each were repeated as often as its weight.
+pub fn weighted_at_rank<T: Ordered + Copy + Owned>(take weighted: List<(T, Size)>, rank: Int) -> T {
+  require rank >= 1
+  claim (old weighted).any(pair => pair.0 == result)
+  claim pairs_before(old weighted, (result, false))
+    < rank
+    <= pairs_before(old weighted, (result, true))
+
+  weighted.sort()
   var passed = 0
   for at, (value, weight) in weighted {
     invariant passed == weighted[..at].sum(pair => pair.1) and passed < rank
@@ -187,13 +200,11 @@ pub fn QuantileSketch.at_rank(self, rank: Int) -> T {
     passed += weight
     if passed >= rank {
       proof running_weight_brackets(weighted, at)
-      prove count_before(@added.values, (value, false)) < rank + @undercount
-      prove count_before(@added.values, (value, true)) >= rank - @overcount
       return value
     }
   }
 
-  panic("the weights add up to the count")
+  panic("the weights add up to at least the rank")
 }
 
 fn QuantileSketch.compact_full_levels(edit self) {

@@ -30,10 +30,6 @@ proof fn one_level_changes<T: Ordered + Owned>(
       * (count_before(after[at].values, cut) - count_before(before[at].values, cut))
 }
 
-spec fn pairs_before<T: Ordered + Exact>(pairs: [(T, Size)], cut: Cut<T>) -> Int {
-  pairs.sum(pair => if precedes(pair.0, cut) { pair.1 } else { 0 })
-}
-
 proof fn level_keeps_weight<T: Ordered + Exact>(values: [T], weight: Size, cut: Cut<T>) {
   claim pairs_before(values.map(value => (value, weight)), cut)
     == weight * count_before(values, cut)

@@ -43,7 +43,7 @@ test "a list's own path has its sizes, and each item is counted" {
   profile = profiles.of(visits, key)
   expect field_at(profile, "basket.lines").quantile(0) == :integer(0)
   expect field_at(profile, "basket.lines").quantile(1) == :integer(3)
-  expect field_at(profile, "basket.lines[].sku").distinct() == :estimate(2)
+  expect field_at(profile, "basket.lines[].sku").distinct() == :exact(2)
   expect counts(profile, "basket.lines[].units") == (2, 1)
 }
 
@@ -70,6 +70,7 @@ test "every kind of collection is gone through" {
   profile = profiles.of([others], key)
   expect profile.fields().map(field => field.count)
     == [1, 3, 3, 1, 3, 1, 2, 1, 1, 1, 2, 1, 2, 2, 2, 1]
+  expect field_at(profile, "grid[][]").bitmap_size() == 256
   expect field_at(profile, "grid[][]").distinct() == :exact(2)
   expect field_at(profile, "queue[]").quantile(1) == :integer(9)
   expect field_at(profile, "stock[key].1").quantile(1) == :integer(4)
@@ -109,6 +110,7 @@ fn is_recorded<C: Profiled + Copy>(collection: C, items_path: Str, items: [u8]) 
   counts(profile, "") == (1, 0)
     and field_at(profile, "").quantile(1) == :integer(items.size)
     and counts(profile, items_path) == (items.size, 0)
+    and field.bitmap_size() == 256
     and field.distinct() == :exact(Set.of(items).size)
     and field.quantile(0) == items.min().map(item => profiles.Value.integer(item))
     and field.quantile(1) == items.max().map(item => profiles.Value.integer(item))

@@ -13,6 +13,7 @@ fn listed(field: Field) -> List<Text> {
 test "a number that stands for a missing age is listed first" {
   field = field_of<Int?>([30, -999, 41, -999, none, 30, -999, 25])
   expect field.count == 7 and field.missing == 1 and field.bitmap_size() is none
+  expect field.distinct() == :exact(4)
   expect field.least() == :integer(-999) and field.greatest() == :integer(41)
   expect field.quantile(0.5) == :integer(25)
   expect listed(field) == ["-999 x3", "30 x2", "25 x1", "41 x1"]
@@ -27,7 +28,9 @@ fn letters(text: Str, options: Options = two) -> Profile<Text> {
 
 test "two batches that each fit can have too many values together" {
   var profile = letters("aaab")
-  profile.merge(letters("aaac"))
+  other = letters("aaac")
+  expect [profile, other].all(batch => field_at(batch, "").distinct() == :exact(2))
+  profile.merge(other)
 
   field = field_at(profile, "")
   expect field.distinct() is some(:estimate(_)) and field.count_error() is 1 | 2
@@ -39,6 +42,7 @@ test "two batches that each fit can have too many values together" {
 test "two batches that share their values still fit" {
   var profile = letters("aaab")
   profile.merge(letters("bb"))
+  expect field_at(profile, "").distinct() == :exact(2)
   expect listed(field_at(profile, "")) == ["a x3", "b x3"]
 }
 
@@ -54,7 +58,29 @@ test "a field with a bitmap lists every value, whatever the capacities" {
   values = List.filled_by(110, at => Percent(min(at, 100)))
   field = field_of(values, Options { common_capacity: 2, quantile_capacity: 2 })
   expect field.bitmap_size() == 101 and field.commonest().size == 101
-  expect listed(field)[..3] == ["100 x10", "0 x1", "1 x1"] and field.count_error() == 0
+  expect listed(field)[..3] == ["100 x10", "0 x1", "1 x1"]
+  expect field.quantile(0.5) == :integer(54) and field.quantile(0.99) == :integer(100)
+  expect field.count_error() == 0 and field.rank_error() == 0
+}
+
+test "a field is counted in full up to the common capacity, and no further" {
+  numbers = List.filled_by(5000, at => at % 1000)
+  full = field_of(numbers)
+  expect full.distinct() == :exact(1000) and full.count_error() == 0 and full.rank_error() == 0
+  expect full.commonest().size == 1000 and full.quantile(0.5) == :integer(499)
+
+  over = field_of(numbers + [1000])
+  expect over.distinct() is some(:estimate(_)) and over.count_error() > 0 and over.rank_error() > 0
+}
+
+test "a field of few texts has exact quantiles, however small its sketch" (text: Text) {
+  options = Options { common_capacity: text.size + 1, quantile_capacity: 2 }
+  field = field_at(letters(text, options), "")
+  expect field.rank_error() == 0
+  if not text.is_empty() {
+    sorted = text.char_list().sorted()
+    expect field.quantile(0.5) == :text("{sorted[(sorted.size - 1) / 2]}")
+  }
 }
 
 test "the two zeros are listed as one, and NaN isn't listed" {
@@ -70,6 +96,7 @@ test "a nested record, and a field that's always missing, list nothing" {
   profile = profiles.of([Reading { sensor: Sensor { fault: none } }], key)
   field = field_at(profile, each("sensor", "sensor.fault"))
   expect field.commonest().is_empty() and field.count_error() == 0
+  expect field_at(profile, "sensor.fault").distinct() == :exact(0)
 }
 
 type Portion = small | medium | large

@@ -79,7 +79,9 @@ test "words that only look like a range don't give a bitmap" {
     inner: 50,
   }
 
-  for field in profiles.of([decoys], key).fields() { expect field.distinct() == :estimate(1) }
+  for field in profiles.of([decoys], key).fields() {
+    expect field.bitmap_size() is none and field.distinct() == :exact(1)
+  }
 }
 
 fn five<T>() -> Int { 5 }

@@ -6,7 +6,8 @@ import ./helpers { field_at, key }
 data Row<T> { value: T }
 
 fn estimate<T: Profiled + Copy>(values: [T], under: HashKey) -> Int {
-  profile = profiles.of(values.map(value => Row { value }), under, Options { precision: 6 })
+  options = Options { precision: 6, common_capacity: 1 }
+  profile = profiles.of(values.map(value => Row { value }), under, options)
   (field_at(profile, "value").distinct() else panic("it isn't a record")).count()
 }
 
@@ -37,13 +38,16 @@ test "long texts that differ only at their start, or only at their end, are told
 test "values that are nearly the same are kept apart, and kept whole" {
   long = "a".repeat(70_000)
   texts: List<Text> = [" a", "A", "a", "a ", long, "{long}b"]
-  owned = field_at(profiles.of(texts, key), "")
-  borrowed = field_at(profiles.of(texts.map(text => text[..]), key), "")
+  is_in_full = each(true, false)
+  options = Options { common_capacity: if is_in_full { 6 } else { 1 } }
+  owned = field_at(profiles.of(texts, key, options), "")
+  borrowed = field_at(profiles.of(texts.map(text => text[..]), key, options), "")
   for field in [owned, borrowed] {
-    expect field.distinct() == :estimate(6)
+    expect field.distinct() == if is_in_full { :exact(6) } else { :estimate(6) }
     expect field.quantile(0) == :text(" a") and field.quantile(1) == :text("{long}b")
   }
 
   numbers: List<i128> = [5, -5, 5 + (1 << 32), 5 + (1 << 64), 5 + (1 << 126)]
-  expect field_at(profiles.of(numbers, key), "").distinct() == :estimate(5)
+  expect field_at(profiles.of(numbers, key, options), "").distinct()
+    == if is_in_full { :exact(5) } else { :estimate(5) }
 }

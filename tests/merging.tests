@@ -1,22 +1,37 @@
 import parallel
-import profiles { HashKey, Options, Profile }
+import profiles { Fraction, HashKey, Options, Profile }
 import ./helpers { field_at, key }
 
 data Event { month: Int where 1 <= it <= 12, user: Int?, page: Text, tags: List<u8> }
 
-const small = Options { precision: 6, quantile_capacity: 4 }
+type SmallCapacity = Int where 1 <= it <= 12
 
 fn totals(profile: Profile<Event>) -> List<(Int, Int, profiles.DistinctCount?)> {
   profile.fields().map(field => (Int(field.count), Int(field.missing), field.distinct()))
 }
 
-test "merging gives the same counts as profiling together" (shards: List<List<Event>>) {
+test "merging gives the same answers as profiling together" (
+  shards: List<List<Event>>,
+  common_capacity: SmallCapacity,
+) {
+  small = Options { precision: 6, quantile_capacity: 4, common_capacity }
   var merged = Profile<Event>.new(key, small)
   for shard in shards { merged.merge(profiles.of(shard, key, small)) }
 
   together = profiles.of(shards.flat_map(shard => shard), key, small)
   expect merged.count() == together.count()
   expect totals(merged) == totals(together)
+  for field in merged.fields() {
+    whole = field_at(together, field.path)
+    expect field.least() == whole.least() and field.greatest() == whole.greatest()
+    if field.distinct() is some(:exact(_)) {
+      expect field.commonest() == whole.commonest()
+      for tenths in 0..=10 {
+        fraction = Fraction.units(tenths * 100_000_000)
+        expect field.quantile(fraction) == whole.quantile(fraction)
+      }
+    }
+  }
 }
 
 fn event(number: Int) -> Event {

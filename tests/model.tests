@@ -10,7 +10,7 @@ data Line { units: u8?, price: Int }
 data Customer { birth_month: Month, scores: List<Int?>, age: Int? }
 data Order { customer: Customer?, lines: List<Line>?, delivery: Delivery?, id: Int }
 
-const exact_paths = [
+const bitmap_paths = [
   "customer.birth_month", "lines[].units", "delivery", "delivery.courier.stops[]", "delivery.post",
 ]
 
@@ -102,7 +102,7 @@ test "merged profiles agree with the model" (
   var profile = Profile<Order>.new(key, options)
   for shard in shards { profile.merge(profiles.of(shard, key, options)) }
 
-  all_paths = exact_paths.list() + sketched_paths + records
+  all_paths = bitmap_paths.list() + sketched_paths + records
   expect profile.fields().map(field => field.path[..]).sorted() == all_paths.sorted()
 
   cells = shards.flat_map(shard => shard).flat_map(order => flatten(order))
@@ -113,11 +113,13 @@ test "merged profiles agree with the model" (
     expect field.count == values.size and field.missing == column.size - values.size
     if records.has(path) { continue }
 
-    expect (field.distinct() == :exact(Set.of(values).size)) == exact_paths.has(path)
+    expect (field.bitmap_size() is not none) == bitmap_paths.has(path)
     expect is_within_count_error(field, values)
-    if exact_paths.has(path) or Set.of(values).size <= common_capacity {
-      expect field.count_error() == 0
+    if bitmap_paths.has(path) or Set.of(values).size <= common_capacity {
+      expect field.distinct() == :exact(Set.of(values).size)
+      expect field.count_error() == 0 and field.rank_error() == 0
     } else {
+      expect field.distinct() is some(:estimate(_))
       expect field.commonest().size <= common_capacity
       expect 0 < field.count_error() <= values.size / (common_capacity + 1)
     }

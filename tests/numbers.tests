@@ -1,4 +1,4 @@
-import profiles { Profile }
+import profiles { Options, Profile }
 import ./helpers { counts, field_at, key }
 
 type Usd = Decimal(2)
@@ -31,9 +31,11 @@ data Reading { value: F64 }
 
 test "NaN is missing, the two zeros are one value, and infinity is a value" {
   values = [F64.nan(), -0.0, 0.0, -F64.infinity(), -2.5]
-  profile = profiles.of(values.map(value => Reading { value }), key)
+  common_capacity = each(1, 3)
+  profile = profiles.of(values.map(value => Reading { value }), key, Options { common_capacity })
   expect counts(profile, "value") == (4, 1)
-  expect field_at(profile, "value").distinct() == :estimate(3)
+  expect field_at(profile, "value").distinct()
+    == if common_capacity == 1 { :estimate(3) } else { :exact(3) }
   expect field_at(profile, "value").quantile(0) == :float(-F64.infinity())
   expect field_at(profile, "value").quantile(0.5) == :float(-2.5)
 }

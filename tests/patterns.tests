@@ -62,5 +62,6 @@ test "each value that a pattern allows has a bit" (rows: List<Patterned>) {
 
 test "the 101 percentages are counted exactly, whatever the key" (bytes: [u8; 16]) {
   profile = profiles.of(List.filled_by(101, at => Percent(at)), HashKey.from_bytes(bytes))
+  expect field_at(profile, "").bitmap_size() == 101
   expect field_at(profile, "").distinct() == :exact(101)
 }

@@ -249,6 +249,8 @@ data Tutored { pupil: (Person?, Int)? }
 test "a range is followed through any number of optionals" (rows: List<Tutored>) {
   profile = profiles.of(rows, key)
   people = rows.filter_map(row => row.pupil?.0)
+  expect field_at(profile, "pupil.0.age").bitmap_size() == 3
+  expect field_at(profile, "pupil.0.pets").bitmap_size() == 2
   expect field_at(profile, "pupil.0.age").distinct()
     == :exact(Set.of(people.map(person => person.age)).size)
   expect field_at(profile, "pupil.0.pets").distinct()

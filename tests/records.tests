@@ -31,7 +31,7 @@ const customers = [
 test "each value is counted under its own path" {
   profile = profiles.of(customers, key)
   expect profile.count() == 3
-  expect field_at(profile, "name").distinct() == :estimate(2)
+  expect field_at(profile, "name").distinct() == :exact(2)
   expect field_at(profile, "address.city").quantile(0) == :text("Lima")
   expect field_at(profile, "address.floor").quantile(0.5) == :integer(3)
   expect field_at(profile, "age").quantile(0.5) == :integer(35)

@@ -14,11 +14,11 @@ test "the table has a row for each path, and no control characters" {
   expect profiles.of([reading], key).table().lines() == [
     "path          count  missing  distinct  median  p99     rank error",
     "sensor            1        0",
-    "sensor.name       1        0        ~1  a\u{fffd}b     a\u{fffd}b              0",
-    "sensor.fault      0        1        ~0  -       -                0",
+    "sensor.name       1        0         1  a\u{fffd}b     a\u{fffd}b              0",
+    "sensor.fault      0        1         0  -       -                0",
     "is_on             1        0         1  true    true             0",
-    "volts             1        0        ~1  size 2  size 2           0",
-    "volts[]           2        0        ~2  1.5     3.25             0",
+    "volts             1        0         1  size 2  size 2           0",
+    "volts[]           2        0         2  1.5     3.25             0",
   ]
 }
 
@@ -38,7 +38,9 @@ test "each column shows what its heading says" {
 }
 
 test "the last column is the field's rank error" {
-  profile = profiles.of(timings(), key, Options { quantile_capacity: 16 })
+  // At this precision, the field has no bitmap.
+  options = Options { precision: 9, quantile_capacity: 16, common_capacity: 10 }
+  profile = profiles.of(timings(), key, options)
   error = field_at(profile, "ms").rank_error()
   expect error > 0 and profile.table().ends_with(" {error}\n")
 }

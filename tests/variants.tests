@@ -38,6 +38,7 @@ test "what a case holds isn't missing when another case is chosen" {
 test "the records may themselves be a variant's cases" {
   profile = profiles.of([Payment.cash, :voucher("x")], key)
   expect profile.count() == 2
+  expect field_at(profile, "").bitmap_size() == 4
   expect field_at(profile, "").distinct() == :exact(2)
   expect counts(profile, "voucher.code") == (1, 0)
 }
