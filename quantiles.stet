@@ -26,7 +26,8 @@ pub type QuantileSketch<T: Ordered + Copy + Owned> {
   overcount: Size = 0,
   undercount: Size = 0,
 
-  // The levels may drop the least and the greatest value, so those are kept here.
+  // The least and the greatest of the values that have left the first level, and so may have been
+  // dropped. Keeping up with each new value would copy every text of a sorted feed.
   extremes: Extremes<T>? = none,
 
   pub readonly added: ProofOnly<History<T>> = proof_only(History { values: [] }),
@@ -42,11 +43,16 @@ pub type QuantileSketch<T: Ordered + Copy + Owned> {
     -@undercount <= weight_before(@levels, cut) - count_before(@added.values, cut) <= @overcount
   }
 
-  claim if @extremes is some(extremes) {
-    is_least(@added.values, extremes.least) and is_greatest(@added.values, extremes.greatest)
-  } else {
-    @count == 0
-  }
+  claim is_among(@extremes, @added.values)
+  claim every value in @added.values { @levels[0].values.has(value) or covers(@extremes, value) }
+
+spec fn is_among<T: Ordered + Owned>(extremes: Extremes<T>?, values: [T]) -> Bool {
+  if extremes is some(known) { values.has(known.least) and values.has(known.greatest) }
+}
+
+spec fn covers<T: Ordered + Owned>(extremes: Extremes<T>?, value: T) -> Bool {
+  extremes is some(known) and known.least <= value <= known.greatest
+}
 
 pub spec fn is_least<T: Ordered + Exact>(values: [T], least: T) -> Bool {
   values.has(least) and every value in values { least <= value }
@@ -94,7 +100,6 @@ pub fn QuantileSketch.add(edit self, take value: T) {
   claim @added.values == old @added.values + [old value]
 
   @added = proof_only(History { values: @added.values + [value] })
-  widen(edit @extremes, value)
   @levels[0].values.push(value)
   @count += 1
   if @levels[0].values.size >= @capacity { @compact_full_levels() }
@@ -168,9 +173,8 @@ pub fn QuantileSketch.at_rank(self, rank: Int) -> T {
   claim if rank == 1 { is_least(@added.values, result) }
   claim if rank == @count { is_greatest(@added.values, result) }
 
-  extremes = @extremes else panic("a value has been added")
-  if rank == 1 { return extremes.least }
-  if rank == @count { return extremes.greatest }
+  if rank == 1 { return @all_extremes().least }
+  if rank == @count { return @all_extremes().greatest }
 
   weighted = @levels.flat_map(level => level.values.map(value => (value, level.weight)))
   prove every cut: Cut<T> { pairs_before(weighted, cut) == weight_before(@levels, cut) } by {
@@ -178,6 +182,14 @@ pub fn QuantileSketch.at_rank(self, rank: Int) -> T {
   }
 
   weighted_at_rank(weighted, rank)
+}
+
+fn QuantileSketch.all_extremes(self) -> Extremes<T> {
+  claim is_least(@added.values, result.least) and is_greatest(@added.values, result.greatest)
+
+  var extremes = @extremes
+  for value in @levels[0].values { widen(edit extremes, value) }
+  extremes else panic("a value has been added")
 }
 
 pub spec fn pairs_before<T: Ordered + Exact>(pairs: [(T, Size)], cut: Cut<T>) -> Int {
@@ -229,7 +241,7 @@ fn QuantileSketch.compact(edit self, at: Size) {
   if keeps_lower { @overcount += weight } else { @undercount += weight }
 
   spec before = @levels
-  kept = halve(edit @levels[at].values, keeps_lower)
+  kept = halve(edit @levels[at].values, keeps_lower, edit @extremes)
   spec between = @levels
   spec moved = kept
   @levels[at + 1].values.append(kept)
@@ -256,7 +268,13 @@ fn QuantileSketch.compact(edit self, at: Size) {
 }
 
 // Takes the values out in sorted pairs, and returns one of each pair. An odd one stays behind.
-fn halve<T: Ordered + Copy + Owned>(edit values: List<T>, keeps_lower: Bool) -> List<T> {
+// The extremes are widened to cover them all.
+fn halve<T: Ordered + Copy + Owned>(
+  edit values: List<T>,
+  keeps_lower: Bool,
+  edit extremes: Extremes<T>?,
+) -> List<T> {
+  require not values.is_empty()
   claim (old values).size == values.size + 2 * result.size
   claim every value in values { (old values).has(value) }
   claim every value in result { (old values).has(value) }
@@ -267,6 +285,9 @@ fn halve<T: Ordered + Copy + Owned>(edit values: List<T>, keeps_lower: Bool) -> 
   }
 
   values.sort()
+  widen(edit extremes, values[0])
+  widen(edit extremes, values[values.size - 1])
+
   pairs = values.size / 2
   kept = List.filled_by(pairs, pair => values[2 * pair + Int(not keeps_lower)])
   spec sorted = values
