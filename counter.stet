@@ -22,10 +22,22 @@ pub fn Counter.new(capacity: Size) -> Counter<T> { Counter { capacity } }
 pub fn Counter.add(edit self, value: T) {
   @added = proof_only(History { values: @added.values + [value] })
   @counts.get_or_insert(value, 0) += 1
-  if @counts.size > @capacity {
-    lower(edit @counts, 1)
-    @error += 1
-  }
+  @error += make_room(edit @counts, @capacity)
+}
+
+// `add` would need a Text, and copying each one just to look it up is much slower.
+pub fn add_text(edit counter: Counter<Text>, text: Str) {
+  counter.added = proof_only(History { values: counter.added.values + [text] })
+  counter.counts.get_or_insert(text, 0) += 1
+  counter.error += make_room(edit counter.counts, counter.capacity)
+}
+
+// Lowers the counts by 1 if a new value has just made them too many. Returns how far they fell.
+fn make_room<T: Key>(edit counts: Map<T, Size>, capacity: Size) -> Size {
+  if counts.size <= capacity { return 0 }
+
+  lower(edit counts, 1)
+  1
 }
 
 pub fn Counter.merge(edit self, other: Counter<T>) {

@@ -37,6 +37,16 @@ test "an exact counter has the value at each rank" (values: List<Few>) {
   for at, value in values.sorted() { expect counter.at_rank(at + 1) == value }
 }
 
+test "a borrowed text is counted as an owned one is" (values: List<Few>, capacity: SmallCapacity) {
+  var owned = Counter<Text>.new(capacity), borrowed = Counter<Text>.new(capacity)
+  for value in values {
+    owned.add("{value}")
+    add_text(edit borrowed, "{value}")
+  }
+
+  expect borrowed.commonest() == owned.commonest() and borrowed.error == owned.error
+}
+
 type Step = add(Few) | merge(List<Few>) | merge_into(List<Few>) | merge_itself
 
 test "counts are within the error after any adds and merges" (

@@ -304,7 +304,7 @@ internal fn Field.add_text(edit self, text: Str, key: HashKey) {
   :texts(sketch, quantiles, common) = edit @summary else panic("this kind of field has no texts")
   sketch.add(key.hash_text(text))
   quantiles.add(text)
-  common.add(text)
+  counter.add_text(edit common, text)
   @count += 1
 }
 
