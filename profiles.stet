@@ -108,5 +108,6 @@ pub fn Profile.get(self, path: Str) -> read Field? {
   @fields().first_where(field => field.path == path)
 }
 
-// Returns a table with a row for each field: its counts, its median and its 99th percentile.
+// Returns a table with a row for each field: its counts, its extremes, its median and its 99th
+// percentile.
 pub fn Profile.table(self) -> Text { report.table_of(@fields()) }
