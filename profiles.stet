@@ -111,3 +111,9 @@ pub fn Profile.get(self, path: Str) -> read Field? {
 // Returns a table with a row for each field: its counts, its extremes, its median and its 99th
 // percentile.
 pub fn Profile.table(self) -> Text { report.table_of(@fields()) }
+
+// Returns a table of each field's commonest values, with their counts and shares. It leaves out a
+// value whose count isn't above its field's count error.
+pub fn Profile.common_table(self, rows_per_field: Size = 10) -> Text {
+  report.common_table_of(@fields(), rows_per_field)
+}

@@ -30,6 +30,33 @@ fn row_of(field: Field) -> List<Text> {
   cells
 }
 
+pub fn common_table_of(fields: [Field], rows_per_field: Size) -> Text {
+  var rows: List<List<Text>> = [["path", "value", "count", "share", "count error"]]
+  for field in fields {
+    error = field.count_error()
+    for common in field.commonest().first_items(rows_per_field) {
+      // A value that isn't listed may have occurred as often as this one.
+      if common.count <= error { break }
+
+      value = value_cell(field.kind, common.value)
+      rows.push([
+        field.path,
+        value,
+        "{common.count}",
+        share_cell(common.count, field.count),
+        "{error}",
+      ])
+    }
+  }
+
+  unicode.format_table(rows, [:left, :left, :right, :right, :right])
+}
+
+fn share_cell(count: Size, total: Size) -> Text {
+  tenths = i128(count) * 1000 / total
+  "{tenths / 10}.{tenths % 10}%"
+}
+
 // This goes by the field's kind, since a big number's value is a text too.
 fn value_cell(kind: Kind, value: Value) -> Text {
   whole = "{value}"

@@ -24,6 +24,7 @@ fn main() {
   for profile in parallel.map(shards, orders => profiles.of(orders, key)) { day.merge(profile) }
 
   Console.print(day.table())
+  Console.print(day.common_table(rows_per_field: 3))
 
   customer = day.get("customer") else panic("an Order has a customer")
   Console.print("{customer.missing} of {day.count()} orders have no customer.")
