@@ -49,6 +49,14 @@ fn main() {
   check(month.distinct() == :exact(11), "the months")
   check(has_about(id, count) and has_about(user, count / 4), "the distinct counts")
   check(id.rank_error() <= count * 3 / 1000, "the stated rank error")
+  check(id.least() == :integer(0) and id.greatest() == :integer(count - 1), "the ids' extremes")
+  check(user.greatest() == :text("user 0999999"), "the greatest user")
+  check(month.quantile(0.5) == :integer(6) and month.rank_error() == 0, "the median month")
+  check(month.commonest().sum(common => common.count) == count, "the months' counts")
+  for field in [id, user, score] {
+    check(field.commonest().size <= 1000, "the size of {field.path}'s list")
+    check(1 <= field.count_error() <= field.count / 1001, "{field.path}'s count error")
+  }
 
   for percent in 1..=100 {
     some(:integer(answer)) = id.quantile(Fraction.units(percent * 10_000_000))
