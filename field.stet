@@ -4,10 +4,10 @@ part proofs/field
 
 import ./bitmap { Bitmap }
 import ./bounds { Bounds }
-import ./counter { Counter }
+import ./counter { Counter, distinct_count }
 import ./hash_key { HashKey }
 import ./hyperloglog { HyperLogLog, Precision, register_count }
-import ./quantiles { Capacity, QuantileSketch, is_near_rank }
+import ./quantiles { Capacity, QuantileSketch, is_greatest, is_least, is_near_rank }
 import ./values { Kind, Value }
 
 pub type CommonCapacity = Size where it >= 1
@@ -64,11 +64,18 @@ pub type Field {
   summary: Summary,
 }
   claim @summary is :counts_only or @count == @codes().size + @texts().size
+  claim if @summary is :numbers(_, quantiles, common) {
+    quantiles.added.values == common.added.values
+  }
+  claim if @summary is :texts(_, quantiles, common) {
+    quantiles.added.values == common.added.values
+  }
 
   // A bitmap has a bit for each code that was added, and no other bit is set.
   claim if @summary is :narrow_numbers(low, seen, common) {
     codes = common.added.values
-    every code in codes { low <= code < low + seen.size }
+    common.capacity == seen.size
+      and every code in codes { low <= code < low + seen.size }
       and every position in 0..seen.size { seen.has(position) == codes.has(low + position) }
   }
 
@@ -96,9 +103,34 @@ internal spec fn Field.has_bitmap_for(self, bounds: Bounds, options: Options) ->
   if @bitmap_size() is some(bits) { is_narrow and bits == size } else { not is_narrow }
 }
 
+// How many different values a field can count in full.
+internal spec fn Field.capacity(self) -> Int {
+  match @summary {
+    :counts_only => 0
+    :narrow_numbers(_, _, common) | :numbers(_, _, common) => common.capacity
+    :texts(_, _, common) => common.capacity
+  }
+}
+
+internal spec fn Field.has_capacity_for(self, options: Options) -> Bool {
+  @kind is :record or @capacity() == (@bitmap_size() else options.common_capacity)
+}
+
+// How many different values were added. A field has either codes or texts.
+internal spec fn Field.different_values(self) -> Int {
+  distinct_count(@codes()) + distinct_count(@texts())
+}
+
+internal spec fn Field.is_counted_in_full(self) -> Bool {
+  @bitmap_size() is not none or @different_values() <= @capacity()
+}
+
 // Says whether the two profile the same path in the same way.
 internal spec fn Field.is_like(self, other: Field) -> Bool {
-  @path == other.path and @kind == other.kind and @bitmap_size() == other.bitmap_size()
+  @path == other.path
+    and @kind == other.kind
+    and @bitmap_size() == other.bitmap_size()
+    and @capacity() == other.capacity()
 }
 
 // Says whether this field still has all that it had earlier.
@@ -122,7 +154,7 @@ internal spec fn Field.is_merge_of(self, first: Field, second: Field) -> Bool {
 // `bounds` has to include every code that the field can have.
 internal fn Field.new(take path: Text, take kind: Kind, bounds: Bounds, options: Options) -> Field {
   claim result.path == old path and result.kind == old kind and result.is_empty()
-  claim result.has_bitmap_for(bounds, options)
+  claim result.has_bitmap_for(bounds, options) and result.has_capacity_for(options)
 
   Options { precision, quantile_capacity, common_capacity } = options
   summary: Summary = if kind is :record {
@@ -138,13 +170,6 @@ internal fn Field.new(take path: Text, take kind: Kind, bounds: Bounds, options:
   Field { path, kind, summary }
 }
 
-// Counts each value the first time that it appears.
-internal spec fn distinct_count<T: Equal + Exact>(values: [T]) -> Int {
-  last = values.last() else return 0
-  earlier = values[..values.size - 1]
-  distinct_count(earlier) + if earlier.has(last) { 0 } else { 1 }
-}
-
 // Returns how many different values were present, or none for a nested record.
 pub fn Field.distinct(self) -> DistinctCount? {
   claim if @summary is :narrow_numbers(low, seen, _) {
@@ -152,10 +177,8 @@ pub fn Field.distinct(self) -> DistinctCount? {
       and count == range_list(0, seen.size).count(position => @codes().has(low + position))
   }
 
-  claim (result is some(:exact(_))) == (@summary is not :counts_only and @count_error() == 0)
-  claim if result is some(:exact(count)) {
-    count == distinct_count(@codes()) + distinct_count(@texts())
-  }
+  claim (result is some(:exact(_))) == (@summary is not :counts_only and @is_counted_in_full())
+  claim if result is some(:exact(count)) { count == @different_values() }
 
   claim if result is some(:estimate(count)) { 0 <= count <= @count }
 
@@ -198,6 +221,9 @@ pub fn Field.quantile(self, fraction: Fraction) -> Value? {
     }
   }
 
+  claim if result is some(value) and fraction == 0 { @has_least(value) }
+  claim if result is some(value) and fraction == 1 { @has_greatest(value) }
+
   if @count == 0 { return none }
 
   rank = rank_of(fraction, @count)
@@ -219,12 +245,48 @@ fn at_rank<T: Key + Ordered + Copy + Owned>(
 
 // Returns the least value that was present, in the quantiles' order. Returns none if there was
 // none, or for a nested record.
-pub fn Field.least(self) -> Value? { @quantile(0) }
+pub fn Field.least(self) -> Value? {
+  claim (result is none) == (@count == 0 or @summary is :counts_only)
+  claim if result is some(value) { @has_least(value) }
 
-pub fn Field.greatest(self) -> Value? { @quantile(1) }
+  @quantile(0)
+}
+
+pub fn Field.greatest(self) -> Value? {
+  claim (result is none) == (@count == 0 or @summary is :counts_only)
+  claim if result is some(value) { @has_greatest(value) }
+
+  @quantile(1)
+}
+
+internal spec fn Field.has_least(self, value: Value) -> Bool {
+  if @summary is :texts(_, _, _) {
+    any text in @texts() {
+      identical(value, @kind.value_of_text(text)) and is_least(@texts(), text)
+    }
+  } else {
+    any code in @codes() {
+      identical(value, @kind.value_of_code(code)) and is_least(@codes(), code)
+    }
+  }
+}
+
+internal spec fn Field.has_greatest(self, value: Value) -> Bool {
+  if @summary is :texts(_, _, _) {
+    any text in @texts() {
+      identical(value, @kind.value_of_text(text)) and is_greatest(@texts(), text)
+    }
+  } else {
+    any code in @codes() {
+      identical(value, @kind.value_of_code(code)) and is_greatest(@codes(), code)
+    }
+  }
+}
 
 // The most places by which a quantile can miss its rank among the sorted values.
 pub fn Field.rank_error(self) -> Size {
+  claim if @is_counted_in_full() { result == 0 }
+
   match @summary {
     :counts_only | :narrow_numbers(_, _, _) => 0
     :numbers(_, quantiles, common) => if common.is_exact() { 0 } else { quantiles.rank_error() }
@@ -234,6 +296,36 @@ pub fn Field.rank_error(self) -> Size {
 
 // Returns the commonest values. The highest count is first, and ties go to the lesser value.
 pub fn Field.commonest(self) -> List<CommonValue> {
+  spec error = @count_error()
+  claim result.size <= @capacity()
+  claim every at in 1..result.size { result[at - 1].count >= result[at].count }
+
+  // Each listed value occurred, and its count is within the error below the true one.
+  claim every common in result {
+    if @summary is :texts(_, _, _) {
+      any text in @texts() {
+        identical(common.value, @kind.value_of_text(text))
+          and 0 <= @texts().count_of(text) - common.count <= error
+      }
+    } else {
+      any code in @codes() {
+        identical(common.value, @kind.value_of_code(code))
+          and 0 <= @codes().count_of(code) - common.count <= error
+      }
+    }
+  }
+
+  // Each value that occurred more often than the error is listed.
+  claim every text in @texts() {
+    @texts().count_of(text) <= error
+      or any common in result { identical(common.value, @kind.value_of_text(text)) }
+  }
+
+  claim every code in @codes() {
+    @codes().count_of(code) <= error
+      or any common in result { identical(common.value, @kind.value_of_code(code)) }
+  }
+
   match @summary {
     :counts_only => []
     :narrow_numbers(_, _, common) | :numbers(_, _, common) => common.commonest()
@@ -245,6 +337,15 @@ pub fn Field.commonest(self) -> List<CommonValue> {
 
 // The most by which a listed count can be short, and the most times that any other value occurred.
 pub fn Field.count_error(self) -> Size {
+  claim (result == 0) == @is_counted_in_full()
+  claim result * (@capacity() + 1) <= @count
+
+  if @summary is :narrow_numbers(low, seen, _) {
+    proof positions_count_distinct(@codes(), low, seen.size)
+  }
+
+  prove if @summary is :numbers(_, _, common) { common.is_exact() == (common.error == 0) }
+  prove if @summary is :texts(_, _, common) { common.is_exact() == (common.error == 0) }
   match @summary {
     :counts_only => 0
     :narrow_numbers(_, _, common) | :numbers(_, _, common) => common.error

@@ -1,7 +1,7 @@
 // Proves whole profiles right for one sample record, by saying by hand where each value belongs.
 // What's claimed of any type is in profiles.stet.
 
-import ./field { distinct_count }
+import ./counter { distinct_count }
 import ./profiles { HashKey, Options, Profile, Value }
 import ./quantiles { is_near_rank }
 
@@ -55,9 +55,8 @@ pub proof fn months_are_exact(profile: Profile<Sale>, sales: [Sale]) {
 
 pub fn median_month(profile: Profile<Sale>, sales: [Sale]) -> Value? {
   proved require is_profile_of(profile, sales), sales.size > 0
-  spec error = profile.fields()[0].rank_error()
   claim result is some(:integer(median))
-    and is_near_rank(months_of(sales), median, (sales.size + 1) / 2, error)
+    and is_near_rank(months_of(sales), median, (sales.size + 1) / 2, 0)
 
   profile.fields()[0].quantile(0.5)
 }

@@ -66,12 +66,12 @@ pub spec fn is_greatest<T: Ordered + Exact>(values: [T], greatest: T) -> Bool {
 // otherwise just before them.
 pub type Cut<T> = (T, Bool)
 
-spec fn precedes<T: Ordered + Exact>(value: T, cut: Cut<T>) -> Bool {
+pub spec fn precedes<T: Ordered + Exact>(value: T, cut: Cut<T>) -> Bool {
   (pivot, is_after) = cut
   if is_after { value <= pivot } else { value < pivot }
 }
 
-spec fn count_before<T: Ordered + Exact>(values: [T], cut: Cut<T>) -> Int {
+pub spec fn count_before<T: Ordered + Exact>(values: [T], cut: Cut<T>) -> Int {
   values.count(value => precedes(value, cut))
 }
 
@@ -115,6 +115,8 @@ pub fn QuantileSketch.merge(edit self, other: QuantileSketch<T>) {
       every value in mine.values { @added.values.has(value) or other.added.values.has(value) }
     }
 
+    invariant every value in (old @levels)[0].values { @levels[0].values.has(value) }
+    invariant at == 0 or every value in other.levels[0].values { @levels[0].values.has(value) }
     invariant total_weight(@levels) == total_weight(old @levels) + total_weight(other.levels[..at])
     invariant every cut: Cut<T> {
       weight_before(@levels, cut)

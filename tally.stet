@@ -33,6 +33,7 @@ pub spec fn Tally.has_columns(self, columns: [Column]) -> Bool {
     field.path == column.path
       and field.kind == column.kind
       and field.has_bitmap_for(column.bounds, @options)
+      and field.has_capacity_for(@options)
       and @ends[at] == column.end
   }
 }

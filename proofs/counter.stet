@@ -1,0 +1,93 @@
+// Lemmas for the counter's distinct count and its exact ranks.
+
+part of counter
+
+spec fn without_repeats<T: Equal + Exact>(values: [T]) -> [T] {
+  claim result.size == distinct_count(values) and result.all_distinct(value => value)
+  claim every value in values { result.has(value) }
+  claim every value in result { values.has(value) }
+
+  last = values.last() else return []
+  earlier = values[..values.size - 1]
+  if earlier.has(last) { without_repeats(earlier) } else { without_repeats(earlier) + [last] }
+}
+
+proof fn more_values_are_as_distinct<T: Equal + Exact>(first: [T], second: [T]) {
+  claim distinct_count(first + second) >= max(distinct_count(first), distinct_count(second))
+
+  pigeonhole(without_repeats(first), value => value, without_repeats(first + second))
+  pigeonhole(without_repeats(second), value => value, without_repeats(first + second))
+}
+
+proof fn keys_are_distinct<T: Key + Copy + Owned>(counts: Map<T, Size>, values: [T]) {
+  require every value, _ in counts { values.has(value) }
+  claim counts.size <= distinct_count(values)
+
+  pigeonhole(counts.keys(), value => value, without_repeats(values))
+}
+
+proof fn counts_are_of_values<T: Key + Ordered + Copy + Owned>(counter: Counter<T>) {
+  claim if counter.error == 0 { counter.counts.size == distinct_count(counter.added.values) }
+
+  keys_are_distinct(counter.counts, counter.added.values)
+  if counter.error == 0 {
+    pigeonhole(without_repeats(counter.added.values), value => value, counter.counts.keys())
+  }
+}
+
+proof fn true_counts_weigh_the_same<T: Ordered + Exact>(
+  pairs: [(T, Size)],
+  values: [T],
+  cut: Cut<T>,
+) {
+  require pairs.all_distinct(pair => pair.0)
+  require every (value, count) in pairs { count == values.count_of(value) }
+  require every value in values {
+    any pair in pairs { pair.0 == value }
+  }
+
+  claim pairs_before(pairs, cut) == count_before(values, cut)
+
+  if pairs.last() is some((last, _)) {
+    rest = values.filter(value => value != last)
+    prove every (value, _) in pairs {
+      value == last or rest.count_of(value) == values.count_of(value)
+    } by {
+      leaving_out(values, last, value, cut)
+    }
+
+    leaving_out(values, last, last, cut)
+    true_counts_weigh_the_same(pairs[..pairs.size - 1], rest, cut)
+  }
+}
+
+proof fn leaving_out<T: Ordered + Exact>(values: [T], left_out: T, other: T, cut: Cut<T>) {
+  spec rest = values.filter(value => value != left_out)
+  claim other == left_out or rest.count_of(other) == values.count_of(other)
+  claim count_before(values, cut)
+    == count_before(rest, cut) + if precedes(left_out, cut) { values.count_of(left_out) } else { 0 }
+
+  if values.size > 0 { leaving_out(values[..values.size - 1], left_out, other, cut) }
+}
+
+proof fn lowering_takes_from_each(counts: [Size], amount: Size) {
+  claim counts.filter(count => count > amount).map(count => count - amount).sum()
+      + amount * counts.count(count => count >= amount)
+    <= counts.sum()
+
+  if counts.size > 0 { lowering_takes_from_each(counts[..counts.size - 1], amount) }
+}
+
+proof fn sorted_counts_around(counts: [Size], at: Int) {
+  require 0 <= at < counts.size
+  require every i in 0..counts.size {
+    every j in i..counts.size { counts[i] <= counts[j] }
+  }
+
+  claim counts.count(count => count > counts[at]) < counts.size - at
+  claim counts.count(count => count >= counts[at]) >= counts.size - at
+
+  prove counts == counts[..at] + counts[at..]
+  prove counts[at..].count(count => count >= counts[at]) == counts.size - at
+  prove counts[..at + 1].count(count => count > counts[at]) == 0
+}
