@@ -8,8 +8,7 @@
 part proofs/counter
 
 import ./quantiles {
-  Cut, History, count_before, is_greatest, is_least, is_near_rank, pairs_before, precedes,
-  weighted_at_rank,
+  Cut, History, count_before, is_greatest, is_least, is_near_rank, pairs_before, weighted_at_rank,
 }
 
 pub type Counter<T: Key + Ordered + Copy + Owned> {

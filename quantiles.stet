@@ -66,7 +66,7 @@ pub spec fn is_greatest<T: Ordered + Exact>(values: [T], greatest: T) -> Bool {
 // otherwise just before them.
 pub type Cut<T> = (T, Bool)
 
-pub spec fn precedes<T: Ordered + Exact>(value: T, cut: Cut<T>) -> Bool {
+spec fn precedes<T: Ordered + Exact>(value: T, cut: Cut<T>) -> Bool {
   (pivot, is_after) = cut
   if is_after { value <= pivot } else { value < pivot }
 }

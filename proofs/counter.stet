@@ -15,7 +15,6 @@ spec fn without_repeats<T: Equal + Exact>(values: [T]) -> [T] {
 proof fn more_values_are_as_distinct<T: Equal + Exact>(first: [T], second: [T]) {
   claim distinct_count(first + second) >= max(distinct_count(first), distinct_count(second))
 
-  pigeonhole(without_repeats(first), value => value, without_repeats(first + second))
   pigeonhole(without_repeats(second), value => value, without_repeats(first + second))
 }
 
@@ -50,24 +49,8 @@ proof fn true_counts_weigh_the_same<T: Ordered + Exact>(
 
   if pairs.last() is some((last, _)) {
     rest = values.filter(value => value != last)
-    prove every (value, _) in pairs {
-      value == last or rest.count_of(value) == values.count_of(value)
-    } by {
-      leaving_out(values, last, value, cut)
-    }
-
-    leaving_out(values, last, last, cut)
     true_counts_weigh_the_same(pairs[..pairs.size - 1], rest, cut)
   }
-}
-
-proof fn leaving_out<T: Ordered + Exact>(values: [T], left_out: T, other: T, cut: Cut<T>) {
-  spec rest = values.filter(value => value != left_out)
-  claim other == left_out or rest.count_of(other) == values.count_of(other)
-  claim count_before(values, cut)
-    == count_before(rest, cut) + if precedes(left_out, cut) { values.count_of(left_out) } else { 0 }
-
-  if values.size > 0 { leaving_out(values[..values.size - 1], left_out, other, cut) }
 }
 
 proof fn lowering_takes_from_each(counts: [Size], amount: Size) {
@@ -86,8 +69,4 @@ proof fn sorted_counts_around(counts: [Size], at: Int) {
 
   claim counts.count(count => count > counts[at]) < counts.size - at
   claim counts.count(count => count >= counts[at]) >= counts.size - at
-
-  prove counts == counts[..at] + counts[at..]
-  prove counts[at..].count(count => count >= counts[at]) == counts.size - at
-  prove counts[..at + 1].count(count => count > counts[at]) == 0
 }
