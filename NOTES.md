@@ -1,7 +1,7 @@
 # Notes
 
 ## Open questions
-None.
+- **Does "up to twice as long" cover many small batches of sorted values?** Here it's taken to be about profiling a feed or its large shards. A field whose values are sorted and all different was the quickest before. It now takes about twice as long, and up to three times if it's merged from batches no larger than the common capacity or its bitmap, since each value is counted again in the merge.
 
 ## Rules that must always hold
 1. Every field path in my type has exactly one profile, and no profile names any other path.

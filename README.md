@@ -1,5 +1,5 @@
 # profiles
-A Stet package that profiles every field of any record type, without being told its fields. For each field path it reports how many values are missing, how many are distinct, and any quantile. Profiles of separate batches merge.
+A Stet package that profiles every field of any record type, without being told its fields. For each field path it reports how many values are missing, how many are distinct, the least and the greatest, any quantile, and the commonest values. Profiles of separate batches merge.
 
 Add it with `stet add DIR you/profiles`, where DIR is this folder. To call `new_key`, put `may use Random` below its entry in your package.stet. Or pass 16 secret random bytes of your own to `HashKey.from_bytes`.
 
@@ -20,22 +20,31 @@ fn main() {
   day.add(Order { customer: ann, prices: [250, 900] })
   day.merge(profiles.of([Order { customer: bob, prices: [400] }], key))
   Console.print(day.table())
+  Console.print(day.common_table(rows_per_field: 1))
 
   prices = day.get("prices[]") else panic("an Order has prices")
   if prices.quantile(0.5) is some(median) { Console.print("The median price is {median}.") }
 }
 ```
 ```
-path                  count  missing  distinct  median           p99              rank error
+path                  count  missing  distinct  least              median             p99                greatest           rank error
 customer                  2        0
-customer.email            2        0        ~2  ann@example.com  bob@example.com           0
-customer.birth_month      1        1         1  4                4                         0
-prices                    2        0        ~2  size 1           size 2                    0
-prices[]                  3        0        ~3  400              900                       0
+customer.email            2        0         2  "ann@example.com"  "ann@example.com"  "bob@example.com"  "bob@example.com"           0
+customer.birth_month      1        1         1  4                  4                  4                  4                           0
+prices                    2        0         2  size 1             size 1             size 2             size 2                      0
+prices[]                  3        0         3  250                400                900                900                         0
+
+path                  value              count   share  count error
+customer.email        "ann@example.com"      1   50.0%            0
+customer.birth_month  4                      1  100.0%            0
+prices                size 1                 1   50.0%            0
+prices[]              250                    1   33.3%            0
 
 The median price is 400.
 ```
-A `~` marks an estimate. [demo/main.stet](demo/main.stet) profiles a day's shards in parallel. Build it with `stet build demo/main.stet`.
+A distinct count that's an estimate has a `~` before it. The second table has ten rows for each field unless you say otherwise, and leaves out a value whose count isn't above the count error. Both tables quote texts, and cut a value at 40 characters.
+
+[demo/main.stet](demo/main.stet) profiles a day's shards in parallel. Build it with `stet build demo/main.stet`.
 
 ## What a profile has
 `fields()` returns a `Field` for each path, and `get(path)` finds one.
@@ -43,10 +52,15 @@ A `~` marks an estimate. [demo/main.stet](demo/main.stet) profiles a day's shard
 | Field | What it is |
 |-|-|
 | `count`, `missing` | How many values were present, and how many were `none` or NaN. |
-| `distinct()` | `:exact(n)` from a bitmap, or `:estimate(n)` from a HyperLogLog sketch. |
+| `distinct()` | `:exact(n)` if the field is counted in full, or else `:estimate(n)` from a HyperLogLog sketch. |
+| `least()`, `greatest()` | Its extremes, or none if it has no values. They're always exact, and quantiles 0 and 1 return them. |
 | `quantile(fraction)` | The value whose rank is `fraction * count`, rounded up, give or take `rank_error()`. |
 | `rank_error()` | The most places by which a quantile can miss. It's a guarantee, not a likelihood. |
+| `commonest()` | A list of `CommonValue { value, count }`. The highest count is first, and ties go to the lesser value. |
+| `count_error()` | The most by which a listed count can be short, and the most times that any other value occurred. It's a guarantee too. |
 | `bitmap_size()` | How many bits its bitmap has, or none if it has no bitmap. |
+
+A field is *counted in full* if it has a bitmap, or has had no more different values than the common capacity. It then lists every value with its true count, and both of its errors are 0.
 
 | In the type | Its paths |
 |-|-|
@@ -63,25 +77,28 @@ A field gets a bitmap if its declared range has fewer values than a sketch has r
 | A pattern | `it is 0..=100`, `it is 1 \| 2 \| 4`, `weekday is none \| 1..=7`, `tutor?.age is none \| 18..=70` |
 | Those, joined by `and` or `or` | `1 <= a <= 5 and 1 <= b <= 5`, `1 <= it <= 12 and it != 3` |
 
-An end that's a named constant or arithmetic is only seen in a condition that does nothing but compare one field with its ends. So write `where 1 <= a <= top, 1 <= b <= top`, with a comma in place of `and`. Even then it isn't seen for a nested field such as `it.age`, for a Char, or for the size of a sorted map or set. If a range isn't seen, the field gets an estimate, and `bitmap_size()` is none.
+An end that's a named constant or arithmetic is only seen in a condition that does nothing but compare one field with its ends. So write `where 1 <= a <= top, 1 <= b <= top`, with a comma in place of `and`. Even then it isn't seen for a nested field such as `it.age`, for a Char, or for the size of a sorted map or set. If a range isn't seen, the field is profiled like one with no range, and `bitmap_size()` is none.
 
 A type with private fields has to allow it, with `Order is Profiled { may read }`, and `{ may read; skip card }` leaves a field out. A `Url`, or another type that std won't print, has to be left out. A profile keeps some of the values themselves, so guard it as you do the records.
 
 ## Options and keys
-`Profile.new` and `profiles.of` also take `Options { precision, quantile_capacity }`. The default precision of 14 gives 16,384 registers and a standard error of 0.8%. The default capacity of 2,048 gives a rank error under 0.3% at four million values, and doubling it about halves that.
+`Profile.new` and `profiles.of` also take `Options { precision, quantile_capacity, common_capacity }`. The default precision of 14 gives 16,384 registers and a standard error of 0.8%. The default quantile capacity of 2,048 gives a rank error under 0.3% at four million values, and doubling it about halves that. The default common capacity of 1,000 lists up to that many values, with a count error under 0.1% of the field's count.
 
 Values are hashed with SipHash, so keep the key from whoever sends the feed. Keep the estimates from them too, or change the key, since enough estimates show which values collide. `merge` fails with a `Mismatch` unless both profiles have the same key and options.
 
 ## What's proved
-These hold for each call that returns. That a call doesn't panic is only tested. The claims about a `Profile<R>` are proved for sample types, and a program whose own claims rely on one proves it again for its R.
+These hold for each call that returns. That a call doesn't panic is only tested. The claims about a `Profile<R>` are proved for sample types, and a program whose own claims rely on one proves it again for its R. Those about values are about the whole number or the text that's kept for each.
 - A profile keeps one field for each path that was found in its type, and no others, through adds and merges. Finding the paths is only tested.
 - A field gets a bitmap just when the range that was found for it is narrower than the register count, and the bitmap has one bit for each value in that range. Finding the range is only tested.
-- An exact count is the number of different values that its field was given, after any adds and merges. An estimate is never more than the field's count.
-- A field's quantile is one of the values that it was given, and is within its stated rank error, after any adds and merges. Both this and the exact count are about the whole number or the text that's kept for each value.
+- A distinct count is exact just when its field is counted in full, and is then the number of different values that it was given, after any adds and merges. An estimate is never more than the field's count.
+- A field's quantile is one of the values that it was given, and is within its stated rank error, after any adds and merges. That error is 0 if the field is counted in full.
+- A field that has values has a least and a greatest, unless it's a nested record. Each is a value that it was given, and none lies beyond them, after any adds and merges. The same goes for quantiles 0 and 1.
+- Each listed value occurred, and its count is neither above the true count nor more than the count error below it. A value that isn't listed occurred no more often than that error. Higher counts come first. That's so after any adds and merges.
+- The count error is 0 just when the field is counted in full. A field with no bitmap lists no more values than the common capacity, and its count error is at most its count divided by one more than that capacity.
 - `add` raises `count()` by one, even for a record that's `none`, and no field loses a value. `profiles.of` counts as many records as it was given. Which field each value goes to is only tested, except for the sample below.
 - After `merge`, each field has just the values of both batches, and its present and missing counts are their sums. It's refused just when the keys or options differ, and then it changes nothing.
 - `new_key` makes its key of 16 random bytes, and `HashKey.from_bytes` keeps all 16.
-- [proved.stet](proved.stet) follows one sample record from end to end. It has a month, a text and an optional number. Each value goes to its own path, and two merged batches have the values of both together. The month has 12 bits, its count is exact, and its median is within the stated rank error.
+- [proved.stet](proved.stet) follows one sample record from end to end. It has a month, a text and an optional number. Each value goes to its own path, and two merged batches have the values of both together. The month has 12 bits, and its distinct count and its median are exact.
 
 ## What's checked at run time
 - A value that's outside its field's bitmap panics, so a range that was misread can't give a wrong exact count.
@@ -91,6 +108,7 @@ These hold for each call that returns. That a call doesn't panic is only tested.
 - Declared ranges are found, for each integer type and each form in the table above. For generated conditions, no value that meets one is outside the range that's found. A range goes to the field that it names, through each kind of wrapper, and a record with a thousand ranges builds quickly.
 - The whole number or the text that's kept for a number, a time or a Char sorts as the value does, and turns back into it. Any other value that's kept as text sorts as that text, so the address 10.0.0.1 comes before 9.0.0.1.
 - Estimates are within three standard errors, and merging gives the same estimate as profiling the batches together.
+- A field's list has no value twice, and its ties go to the lesser value. Merging gives the same extremes as profiling the batches together, and for a field that's counted in full, the same list and quantiles.
 - The stated rank error is small, and so is a quantile sketch's memory.
 - A hash depends on every bit of the key and on the whole value. Values that are crafted against one key don't skew a count under another.
-- `fields()`, `get` and `table()` show the right fields and numbers.
+- `fields()`, `get`, `table()` and `common_table()` show the right fields, values and numbers.
