@@ -1,7 +1,7 @@
 # Notes
 
 ## Open questions
-- **Does "up to twice as long" cover many small batches of sorted values?** Here it's taken to be about profiling a feed or its large shards. A field whose values are sorted and all different was the quickest before. It now takes about twice as long, and up to three times if it's merged from batches no larger than the common capacity or its bitmap, since each value is counted again in the merge.
+- **May a mark be refused for a field that isn't counted in full?** Here it is, since such a field no longer knows how often a value occurred, or which value would be its next least. Moving the listed count would leave some placeholders present, and break rules 8 and 9. It can't even tell that it hasn't had a value, unless that lies beyond its extremes. So a placeholder among a million different texts still has to be fixed in the reader, or marked in batches that are each counted in full.
 
 ## Rules that must always hold
 1. Every field path in my type has exactly one profile, and no profile names any other path.
@@ -14,6 +14,10 @@
 8. A listed count is never above the true count, nor more than the count error below it, and a value that isn't listed occurred no more often than the count error. That's so for any values in any order, after any merges.
 9. The least and the greatest are values that I added, and none that I added lies beyond them.
 10. Merging gives the same extremes and distinct counts as profiling the batches together. For a field that's counted in full, it also gives the same list and quantiles.
+11. Marking changes no other field, nor the count of records, and the field's present and missing counts add up to what they did before.
+12. A refused mark changes nothing.
+
+In all of these rules, an occurrence that I've marked counts as one that was missing when I added it.
 
 ## Other rules
 - A nested record has a profile with just its counts, and a list has one of its sizes.
@@ -22,6 +26,10 @@
 - A field is counted in full if it has a bitmap, or has had no more different values than the common capacity. It then lists every value with its true count, its distinct count and quantiles are exact, and both of its errors are 0.
 - Any other field lists at most the common capacity's number of values, all of which occurred, and its distinct count is an estimate. Its count error is at most its count divided by one more than that capacity.
 - The common capacity is at least 1, and 1,000 by default. Profiles that differ in it don't merge.
+- Marking a value under a path moves each of its occurrences there from present to missing, and says how many moved. The field then answers as if they had been missing when I added them. If it later outgrows the common capacity, its quantiles are within its rank error, but may not be the very ones that it would have given.
+- The value has to match exactly, in the form in which the field lists it. If the field hasn't had it, none moves. That goes for NaN, a number outside the declared range, and a text of several Chars under a Char's path.
+- A mark isn't remembered, so a value that's added or merged in later is present.
+- A mark is refused, with its reason, for a path that `get` doesn't find, a nested record, a collection's size, a variant's case, a value of another kind, or one with other decimal places. It's also refused for a field that isn't counted in full, unless the value lies beyond its extremes, and then none moves.
 - Memory stays small, however many different values a feed has.
 - The second table has up to ten rows for each field, or as many as I ask for, from the top of its list. It leaves out a value whose count isn't above the count error. A share is of the field's present values, rounded down to a tenth of a percent.
 - Both tables put a text or a Char in double quotes, and so too whatever is profiled as its text, such as a date, unless it's a number. Quotes inside it aren't escaped. A value of more than 40 Chars is cut to 40, with … after it and after any closing quote.
