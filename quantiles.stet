@@ -96,6 +96,33 @@ pub fn QuantileSketch.new(capacity: Capacity) -> QuantileSketch<T> {
   QuantileSketch { capacity, levels: [Level { weight: 1, values: [] }] }
 }
 
+// Returns a sketch of the values in `added`, given how often each occurred. A value goes to a level
+// for each bit that's set in its count, so even a huge count takes little time.
+pub fn QuantileSketch.of_counts(
+  take counts: List<(T, Size)>,
+  capacity: Capacity,
+  added: ProofOnly<History<T>>,
+) -> QuantileSketch<T> {
+  var count: Size = 0, extremes: Extremes<T>? = none
+  for (value, times) in counts {
+    count += times
+    widen(edit extremes, value)
+  }
+
+  var levels = List<Level<T>>(), weight: Size = 1
+  loop {
+    odd = counts.filter(pair => pair.1 % 2 == 1)
+    levels.push(Level { weight, values: odd.map(pair => pair.0) })
+    counts = counts.map(pair => (pair.0, Size(pair.1 / 2)))
+    if counts.all(pair => pair.1 == 0) { break }
+    weight *= 2
+  }
+
+  var sketch = QuantileSketch { capacity, count, levels, extremes, added }
+  sketch.compact_full_levels()
+  sketch
+}
+
 pub fn QuantileSketch.add(edit self, take value: T) {
   claim @added.values == old @added.values + [old value]
 

@@ -80,3 +80,33 @@ test "a long stream has a small error and takes little memory, however it's orde
     expect is_close(sketch, sorted, rank)
   }
 }
+
+type Times = Int where 1 <= it <= 20
+
+fn sketch_of_counts(counts: [(Int, Size)], capacity: Capacity) -> QuantileSketch<Int> {
+  QuantileSketch.of_counts(counts, capacity, proof_only(History { values: [] }))
+}
+
+test "a sketch that's made from counts stays within the stated error as it grows" (
+  counts: Map<Int, Times>,
+  later: List<Int>,
+  capacity: SmallCapacity,
+) {
+  pairs = counts.map((value, times) => (value, Size(times)))
+  var sketch = sketch_of_counts(pairs, capacity)
+  expect sketch.levels.all(level => level.values.size < capacity)
+  for value in later { sketch.add(value) }
+
+  sorted = (pairs.flat_map(((value, times)) => List.filled(times, value)) + later).sorted()
+  expect sketch.count == sorted.size
+  for rank in 1..=sorted.size { expect is_close(sketch, sorted, rank) }
+  if sorted.is_empty() { return }
+  expect sketch.at_rank(1) == sorted.first() and sketch.at_rank(sorted.size) == sorted.last()
+}
+
+test "a sketch that's made from a few huge counts is small and exact" {
+  trillion = 1_000_000_000_000
+  sketch = sketch_of_counts([(30, trillion), (10, trillion), (20, 1)], 4)
+  expect sketch.levels.size == 40 and sketch.rank_error() == 0
+  expect [0, 1, 2].map(past => sketch.at_rank(trillion + past)) == [10, 20, 30]
+}
