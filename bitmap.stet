@@ -24,6 +24,14 @@ pub fn Bitmap.add(edit self, position: Int) {
   @words[position / 64] |= u64(1) << (position % 64)
 }
 
+pub fn Bitmap.remove(edit self, position: Int) {
+  require 0 <= position < @size
+  claim @size == old @size
+  claim every other in 0..@size { @has(other) == (other != position and (old self).has(other)) }
+
+  @words[position / 64] &= ~(u64(1) << (position % 64))
+}
+
 pub fn Bitmap.merge(edit self, other: Bitmap) {
   require other.size == @size
   claim @size == old @size

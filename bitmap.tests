@@ -16,6 +16,12 @@ test "merged bitmaps equal the bitmap of both batches" (first: List<u8>, second:
   expect merged == bitmap_of(first + second)
 }
 
+test "a position that's removed might never have been added" (positions: List<u8>, gone: u8) {
+  var bitmap = bitmap_of(positions + [gone])
+  bitmap.remove(gone)
+  expect bitmap == bitmap_of(positions.filter(position => position != gone))
+}
+
 test "a bitmap can be filled, whether or not its size is a whole number of words" {
   size = each(0, 1, 12, 63, 64, 65, 128)
   var bitmap = Bitmap.new(size)

@@ -129,6 +129,17 @@ fn lower<T: Key + Owned>(edit counts: Map<T, Size>, amount: Size) {
   proof lowering_takes_from_each((old counts).values(), amount)
 }
 
+// Forgets each occurrence of a value, and returns how many there were.
+pub fn Counter.remove(edit self, value: T) -> Size {
+  require @is_exact()
+  claim result == (old @added.values).count_of(value)
+  claim @added.values == (old @added.values).filter(other => other != value)
+  claim @is_exact() and @capacity == old @capacity
+
+  @added = proof_only(History { values: @added.values.filter(other => other != value) })
+  @counts.swap_remove(value) else 0
+}
+
 // Returns each value that has a count. The highest count is first, and ties go to the lesser value.
 pub fn Counter.commonest(self) -> List<(T, Size)> {
   claim result.size <= @capacity and result.all_distinct(pair => pair.0)

@@ -37,6 +37,20 @@ test "an exact counter has the value at each rank" (values: List<Few>) {
   for at, value in values.sorted() { expect counter.at_rank(at + 1) == value }
 }
 
+test "a value that's removed might never have been added" (
+  before: List<Few>,
+  gone: Few,
+  after: List<Few>,
+) {
+  capacity = Set.of(before).size
+  var counter = counter_of(before, capacity)
+  expect counter.remove(gone) == before.count(value => value == gone)
+  for value in after { counter.add(value) }
+
+  without = counter_of(before.filter(value => value != gone) + after, capacity)
+  expect counter.commonest() == without.commonest() and counter.error == without.error
+}
+
 test "a borrowed text is counted as an owned one is" (values: List<Few>, capacity: SmallCapacity) {
   var owned = Counter<Text>.new(capacity), borrowed = Counter<Text>.new(capacity)
   for value in values {
