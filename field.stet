@@ -8,7 +8,8 @@ import ./counter { Counter, distinct_count }
 import ./hash_key { HashKey }
 import ./hyperloglog { HyperLogLog, Precision, register_count }
 import ./quantiles { Capacity, QuantileSketch, is_greatest, is_least, is_near_rank }
-import ./values { Kind, Value }
+import ./refusal { Refusal, refusal_for }
+import ./values { Kind, Value, code_of_value }
 
 pub type CommonCapacity = Size where it >= 1
 
@@ -407,6 +408,62 @@ internal fn Field.add_text(edit self, text: Str, key: HashKey) {
   quantiles.add(text)
   counter.add_text(edit common, text)
   @count += 1
+}
+
+// Moves each occurrence of a value from present to missing, and returns how many moved.
+internal fn Field.mark_missing(edit self, value: Value, key: HashKey) -> Size fails Refusal {
+  if refusal_for(@kind, value) is some(refusal) { fail refusal }
+
+  moved = match edit @summary {
+    :counts_only => panic("a nested record is refused")
+    :narrow_numbers(low, seen, common) => {
+      code = code_of_value(value) else return 0
+      removed = common.remove(code)
+      if removed > 0 { seen.remove(Int(code - low)) }
+      removed
+    }
+    :numbers(sketch, quantiles, common) => {
+      code = code_of_value(value) else return 0
+      remove(code, edit sketch, edit quantiles, edit common, kept => key.hash_number(kept))
+    }
+    :texts(sketch, quantiles, common) => {
+      text = @kind.text_of_value(value)
+      remove(text, edit sketch, edit quantiles, edit common, kept => key.hash_text(kept))
+    }
+  }
+
+  @count -= moved
+  @missing += moved
+  moved
+}
+
+// Forgets each occurrence of a value, and returns how many there were.
+fn remove<T: Key + Ordered + Copy + Owned>(
+  value: T,
+  edit sketch: HyperLogLog,
+  edit quantiles: QuantileSketch<T>,
+  edit common: Counter<T>,
+  hash: pure fn(T) -> u64,
+) -> Size fails Refusal {
+  if not common.is_exact() {
+    // Only the extremes are still exact, so any value between them may have occurred.
+    if quantiles.at_rank(1) <= value <= quantiles.at_rank(quantiles.count) {
+      fail :not_counted_in_full
+    }
+
+    return 0
+  }
+
+  removed = common.remove(value)
+  if removed == 0 { return 0 }
+
+  // The sketches will answer if the field outgrows its counter. They can't forget a value, so
+  // they're made again from those that are left.
+  counts = common.commonest()
+  sketch = HyperLogLog(sketch.precision)
+  for (kept, _) in counts { sketch.add(hash(kept)) }
+  quantiles = QuantileSketch.of_counts(counts, quantiles.capacity, common.added)
+  removed
 }
 
 // `other` has to be for the same column, with the same key and options.

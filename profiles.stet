@@ -8,6 +8,7 @@ import ./hash_key
 import ./hyperloglog
 import ./layout { Column, Layout }
 import ./quantiles
+import ./refusal
 import ./report
 import ./tally { Tally }
 import ./values
@@ -25,6 +26,7 @@ pub type Mismatch = tally.Mismatch
 pub type Options = field.Options
 pub type Places = values.Places
 pub type Precision = hyperloglog.Precision
+pub type Refusal = refusal.Refusal
 pub type Value = values.Value
 
 // A type needs a line for this only if it has private fields, or fields to skip.
@@ -93,14 +95,26 @@ pub fn Profile.merge(edit self, other: Profile<R>) fails Mismatch {
   @tally.merge(other.tally)
 }
 
+// Moves each occurrence of a value under a path from present to missing, and returns how many
+// moved. Give the value as the field lists it, such as `:integer(-999)` or `:text("N/A")`. The mark
+// isn't remembered, so one that's added or merged in later is present.
+//
+// The field has to be counted in full, unless the value lies beyond its extremes. If the request is
+// refused, nothing changes.
+pub fn Profile.mark_missing(edit self, path: Str, value: Value) -> Size fails Refusal {
+  at = @fields().find_where(field => field.path == path) else fail :no_such_path
+  @tally.mark_missing(@first_shown() + at, value)
+}
+
 // Returns how many records have been added.
 pub fn Profile.count(self) -> Int { @tally.fields[0].count + @tally.fields[0].missing }
 
 // Returns each field's profile, in the order that the fields are declared.
-pub fn Profile.fields(self) -> [Field] {
-  // The first is for R itself, which has nothing to show if it's a record.
-  all = @tally.fields
-  if all[0].kind is :record { all[1..] } else { all }
+pub fn Profile.fields(self) -> [Field] { @tally.fields[@first_shown()..] }
+
+// The tally's first field is for R itself, which has nothing to show if it's a record.
+fn Profile.first_shown(self) -> Size {
+  if @tally.fields[0].kind is :record { 1 } else { 0 }
 }
 
 // Returns the profile of a path such as "customer.age", or none if R has no such path.

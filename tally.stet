@@ -3,6 +3,8 @@
 import ./field { Field, Options }
 import ./hash_key { HashKey }
 import ./layout { Column }
+import ./refusal { Refusal }
+import ./values { Value }
 
 pub type Mismatch = different_keys | different_options
 
@@ -135,6 +137,10 @@ pub fn Tally.add_missing(edit self, at: Size) {
     @fields[inner].add_missing()
     inner = if @fields[inner].kind is :record { inner + 1 } else { @ends[inner] }
   }
+}
+
+pub fn Tally.mark_missing(edit self, at: Size, value: Value) -> Size fails Refusal {
+  @fields[at].mark_missing(value, @key)
 }
 
 // `other` has to have the same columns.

@@ -66,6 +66,21 @@ internal fn Kind.value_of_code(self, code: i128) -> Value {
   }
 }
 
+// The reverse of `value_of_code`, for a value of the field's kind. Returns none for one that can
+// never be present, which is NaN or a text that isn't one Char.
+internal fn code_of_value(value: Value) -> i128? {
+  match value {
+    :bool(flag) => i128(Int(flag))
+    :integer(number) => number
+    :float(number) => if number.is_nan() { none } else { float_code(number) }
+    :decimal(units, _) => i128(units)
+    :duration(duration) => i128(duration.micros())
+    :moment(moment) => i128(moment.micros())
+    :text(text) => if text.char_list() is [only] { i128(Int(only)) } else { none }
+    :case(_) => panic("a case can't be marked")
+  }
+}
+
 // -0.0 equals 0.0, so they share a code.
 pub fn float_code(number: F64) -> i128 {
   require not number.is_nan()
@@ -106,4 +121,10 @@ fn sortable_magnitude(text: Str) -> Text? {
 internal fn Kind.value_of_text(self, text: Str) -> Value {
   if self is not :number_as_text { return :text(text) }
   :text(text.cut(' ').1 else panic("sortable_number adds a space"))
+}
+
+// The reverse of `value_of_text`.
+internal fn Kind.text_of_value(self, value: Value) -> Text {
+  :text(text) = value else panic("this kind of value has a code")
+  if self is :number_as_text { sortable_number(text) } else { text }
 }
