@@ -8,7 +8,8 @@
 part proofs/counter
 
 import ./quantiles {
-  Cut, History, count_before, is_greatest, is_least, is_near_rank, pairs_before, weighted_at_rank,
+  Cut, History, count_before, is_greatest, is_least, is_near_rank, pairs_before,
+  true_counts_weigh_the_same, weighted_at_rank,
 }
 
 pub type Counter<T: Key + Ordered + Copy + Owned> {
@@ -136,6 +137,7 @@ pub fn Counter.remove(edit self, value: T) -> Size {
   claim @added.values == (old @added.values).filter(other => other != value)
   claim @is_exact() and @capacity == old @capacity
 
+  proof removing_adds_no_distinct(@added.values, value)
   @added = proof_only(History { values: @added.values.filter(other => other != value) })
   @counts.swap_remove(value) else 0
 }

@@ -152,6 +152,32 @@ internal spec fn Field.is_merge_of(self, first: Field, second: Field) -> Bool {
     and @texts() == first.texts() + second.texts()
 }
 
+// Says whether this field has all that it had earlier, except that each occurrence of the value is
+// now missing.
+internal spec fn Field.is_marked(self, earlier: Field, value: Value) -> Bool {
+  @is_like(earlier)
+    and @count + @missing == earlier.count + earlier.missing
+    and @codes() == earlier.codes().filter(code => code_of_value(value) != code)
+    and @texts() == earlier.texts().filter(text => @kind.text_of_value(value) != text)
+}
+
+// Says whether the field can tell how often it has had the value. Unless it's counted in full, it
+// only knows that of one beyond its extremes, or one that can never be present.
+internal spec fn Field.knows_count_of(self, value: Value) -> Bool {
+  if @is_counted_in_full() { return true }
+  if @summary is :texts(_, _, _) { return is_beyond(@texts(), @kind.text_of_value(value)) }
+  code = code_of_value(value) else return true
+  is_beyond(@codes(), code)
+}
+
+spec fn is_beyond<T: Ordered + Exact>(values: [T], value: T) -> Bool {
+  every other in values { value < other } or every other in values { other < value }
+}
+
+internal spec fn Field.can_mark(self, value: Value) -> Bool {
+  refusal_for(@kind, value) is none and @knows_count_of(value)
+}
+
 // `bounds` has to include every code that the field can have.
 internal fn Field.new(take path: Text, take kind: Kind, bounds: Bounds, options: Options) -> Field {
   claim result.path == old path and result.kind == old kind and result.is_empty()
@@ -412,6 +438,12 @@ internal fn Field.add_text(edit self, text: Str, key: HashKey) {
 
 // Moves each occurrence of a value from present to missing, and returns how many moved.
 internal fn Field.mark_missing(edit self, value: Value, key: HashKey) -> Size fails Refusal {
+  claim succeeds == (old self).can_mark(value)
+  claim if fails { identical(self, old self) }
+  claim if succeeds {
+    @is_marked(old self, value) and result == @missing - old @missing
+  }
+
   if refusal_for(@kind, value) is some(refusal) { fail refusal }
 
   moved = match edit @summary {
@@ -445,6 +477,22 @@ fn remove<T: Key + Ordered + Copy + Owned>(
   edit common: Counter<T>,
   hash: pure fn(T) -> u64,
 ) -> Size fails Refusal {
+  spec values = old common.added.values
+  proved require quantiles.added.values == common.added.values
+  claim succeeds == ((old common).is_exact() or is_beyond(values, value))
+  claim if fails {
+    identical(sketch, old sketch)
+      and identical(quantiles, old quantiles)
+      and identical(common, old common)
+  }
+
+  claim if succeeds {
+    common.added.values == values.filter(other => other != value)
+      and result == values.size - common.added.values.size
+  }
+
+  claim quantiles.added.values == common.added.values and common.capacity == old common.capacity
+
   if not common.is_exact() {
     // Only the extremes are still exact, so any value between them may have occurred.
     if quantiles.at_rank(1) <= value <= quantiles.at_rank(quantiles.count) {

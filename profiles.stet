@@ -102,6 +102,15 @@ pub fn Profile.merge(edit self, other: Profile<R>) fails Mismatch {
 // The field has to be counted in full, unless the value lies beyond its extremes. If the request is
 // refused, nothing changes.
 pub fn Profile.mark_missing(edit self, path: Str, value: Value) -> Size fails Refusal {
+  claim succeeds == ((old self).get(path) is some(field) and field.can_mark(value))
+  claim if fails { identical(self, old self) }
+  claim @count() == (old self).count()
+  claim if succeeds {
+    any at, field in @tally.fields {
+      field.path == path and @tally.is_marked_at(old @tally, at, value, result)
+    }
+  }
+
   at = @fields().find_where(field => field.path == path) else fail :no_such_path
   @tally.mark_missing(@first_shown() + at, value)
 }

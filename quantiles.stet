@@ -96,6 +96,15 @@ pub fn QuantileSketch.new(capacity: Capacity) -> QuantileSketch<T> {
   QuantileSketch { capacity, levels: [Level { weight: 1, values: [] }] }
 }
 
+// Says whether each of the values is listed once, with how often it occurs, and nothing else is.
+pub spec fn are_counts_of<T: Equal + Exact>(pairs: [(T, Size)], values: [T]) -> Bool {
+  pairs.all_distinct(pair => pair.0)
+    and every (value, count) in pairs { values.has(value) and count == values.count_of(value) }
+    and every value in values {
+      any pair in pairs { pair.0 == value }
+    }
+}
+
 // Returns a sketch of the values in `added`, given how often each occurred. A value goes to a level
 // for each bit that's set in its count, so even a huge count takes little time.
 pub fn QuantileSketch.of_counts(
@@ -103,17 +112,53 @@ pub fn QuantileSketch.of_counts(
   capacity: Capacity,
   added: ProofOnly<History<T>>,
 ) -> QuantileSketch<T> {
+  proved require are_counts_of(counts, added.values)
+  claim result.added.values == added.values
+
+  proof true_counts_add_up(counts, added.values)
+  prove every cut: Cut<T> { pairs_before(counts, cut) == count_before(added.values, cut) } by {
+    true_counts_weigh_the_same(counts, added.values, cut)
+  }
+
   var count: Size = 0, extremes: Extremes<T>? = none
-  for (value, times) in counts {
+  for at, (value, times) in counts {
+    invariant count == counts[..at].sum(pair => pair.1) and is_among(extremes, added.values)
+    invariant every pair in counts[..at] { covers(extremes, pair.0) }
+
     count += times
     widen(edit extremes, value)
   }
 
   var levels = List<Level<T>>(), weight: Size = 1
   loop {
-    odd = counts.filter(pair => pair.1 % 2 == 1)
-    levels.push(Level { weight, values: odd.map(pair => pair.0) })
+    invariant weight == 1 << levels.size and every at, level in levels { level.weight == 1 << at }
+    invariant every pair in counts { added.values.has(pair.0) }
+    invariant every level in levels {
+      every value in level.values { added.values.has(value) }
+    }
+
+    invariant total_weight(levels) + weight * counts.sum(pair => pair.1) == count
+    invariant every cut: Cut<T> {
+      weight_before(levels, cut) + weight * pairs_before(counts, cut)
+        == count_before(added.values, cut)
+    }
+
+    spec (earlier_levels, earlier) = (levels, counts)
+    odd = counts.filter(pair => pair.1 % 2 == 1).map(pair => pair.0)
+    spec moved = odd
+    levels.push(Level { weight, values: odd })
     counts = counts.map(pair => (pair.0, Size(pair.1 / 2)))
+    proof halving_keeps_total(earlier)
+    prove every cut: Cut<T> {
+      weight_before(levels, cut) + 2 * weight * pairs_before(counts, cut)
+        == count_before(added.values, cut)
+    } by {
+      halving_keeps_weight(earlier, cut)
+      prove pairs_before(earlier, cut) == count_before(moved, cut) + 2 * pairs_before(counts, cut)
+      prove weight_before(levels, cut)
+        == weight_before(earlier_levels, cut) + weight * count_before(moved, cut)
+    }
+
     if counts.all(pair => pair.1 == 0) { break }
     weight *= 2
   }

@@ -84,7 +84,11 @@ test "a long stream has a small error and takes little memory, however it's orde
 type Times = Int where 1 <= it <= 20
 
 fn sketch_of_counts(counts: [(Int, Size)], capacity: Capacity) -> QuantileSketch<Int> {
-  QuantileSketch.of_counts(counts, capacity, proof_only(History { values: [] }))
+  QuantileSketch.of_counts(
+    counts,
+    capacity,
+    proof_only(History { values: counts.flat_map(((value, times)) => List.filled(times, value)) }),
+  )
 }
 
 test "a sketch that's made from counts stays within the stated error as it grows" (

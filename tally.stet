@@ -71,6 +71,17 @@ pub spec fn Tally.grew_from(self, earlier: Tally, start: Int) -> Bool {
     }
 }
 
+// Says whether the value has been marked in the column at `at`, which has `moved` more missing for
+// it, and nothing else has changed.
+pub spec fn Tally.is_marked_at(self, earlier: Tally, at: Size, value: Value, moved: Size) -> Bool {
+  @has_settings(earlier.key, earlier.options)
+    and @ends == earlier.ends
+    and at < @fields.size == earlier.fields.size
+    and @differs_only_at(earlier, at)
+    and @fields[at].is_marked(earlier.fields[at], value)
+    and @fields[at].missing == earlier.fields[at].missing + moved
+}
+
 spec fn Tally.differs_only_at(self, earlier: Tally, at: Size) -> Bool {
   identical(@fields, earlier.fields.with_item_at(at, @fields[at]))
 }
@@ -140,6 +151,11 @@ pub fn Tally.add_missing(edit self, at: Size) {
 }
 
 pub fn Tally.mark_missing(edit self, at: Size, value: Value) -> Size fails Refusal {
+  require at < @fields.size
+  claim succeeds == (old @fields)[at].can_mark(value)
+  claim if fails { identical(self, old self) }
+  claim if succeeds { @is_marked_at(old self, at, value, result) }
+
   @fields[at].mark_missing(value, @key)
 }
 

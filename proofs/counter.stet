@@ -34,25 +34,6 @@ proof fn counts_are_of_values<T: Key + Ordered + Copy + Owned>(counter: Counter<
   }
 }
 
-proof fn true_counts_weigh_the_same<T: Ordered + Exact>(
-  pairs: [(T, Size)],
-  values: [T],
-  cut: Cut<T>,
-) {
-  require pairs.all_distinct(pair => pair.0)
-  require every (value, count) in pairs { count == values.count_of(value) }
-  require every value in values {
-    any pair in pairs { pair.0 == value }
-  }
-
-  claim pairs_before(pairs, cut) == count_before(values, cut)
-
-  if pairs.last() is some((last, _)) {
-    rest = values.filter(value => value != last)
-    true_counts_weigh_the_same(pairs[..pairs.size - 1], rest, cut)
-  }
-}
-
 proof fn lowering_takes_from_each(counts: [Size], amount: Size) {
   claim counts.filter(count => count > amount).map(count => count - amount).sum()
       + amount * counts.count(count => count >= amount)
@@ -69,4 +50,15 @@ proof fn sorted_counts_around(counts: [Size], at: Int) {
 
   claim counts.count(count => count > counts[at]) < counts.size - at
   claim counts.count(count => count >= counts[at]) >= counts.size - at
+}
+
+proof fn removing_adds_no_distinct<T: Key + Copy + Owned>(values: [T], gone: T) {
+  spec rest = values.filter(value => value != gone)
+  claim distinct_count(rest) <= distinct_count(values)
+  claim rest.size == values.size - values.count_of(gone)
+  claim every value: T {
+    rest.count_of(value) == if value == gone { 0 } else { values.count_of(value) }
+  }
+
+  pigeonhole(without_repeats(rest), value => value, without_repeats(values))
 }

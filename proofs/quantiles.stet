@@ -58,3 +58,47 @@ proof fn running_weight_brackets<T: Ordered + Exact>(pairs: [(T, Size)], at: Int
   claim pairs_before(pairs, (pairs[at].0, false)) <= pairs[..at].sum(pair => pair.1)
   claim pairs_before(pairs, (pairs[at].0, true)) >= pairs[..at + 1].sum(pair => pair.1)
 }
+
+pub proof fn true_counts_weigh_the_same<T: Ordered + Exact>(
+  pairs: [(T, Size)],
+  values: [T],
+  cut: Cut<T>,
+) {
+  require pairs.all_distinct(pair => pair.0)
+  require every (value, count) in pairs { count == values.count_of(value) }
+  require every value in values {
+    any pair in pairs { pair.0 == value }
+  }
+
+  claim pairs_before(pairs, cut) == count_before(values, cut)
+
+  if pairs.last() is some((last, _)) {
+    rest = values.filter(value => value != last)
+    true_counts_weigh_the_same(pairs[..pairs.size - 1], rest, cut)
+  }
+}
+
+proof fn true_counts_add_up<T: Ordered + Exact>(pairs: [(T, Size)], values: [T]) {
+  require are_counts_of(pairs, values)
+  claim pairs.sum(pair => pair.1) == values.size
+
+  if pairs.last() is some((last, _)) {
+    true_counts_add_up(pairs[..pairs.size - 1], values.filter(value => value != last))
+  }
+}
+
+proof fn halving_keeps_total<T: Ordered + Exact>(pairs: [(T, Size)]) {
+  claim pairs.sum(pair => pair.1)
+    == pairs.filter(pair => pair.1 % 2 == 1).size
+      + 2 * pairs.map(pair => (pair.0, Size(pair.1 / 2))).sum(pair => pair.1)
+
+  if pairs.size > 0 { halving_keeps_total(pairs[..pairs.size - 1]) }
+}
+
+proof fn halving_keeps_weight<T: Ordered + Exact>(pairs: [(T, Size)], cut: Cut<T>) {
+  claim pairs_before(pairs, cut)
+    == count_before(pairs.filter(pair => pair.1 % 2 == 1).map(pair => pair.0), cut)
+      + 2 * pairs_before(pairs.map(pair => (pair.0, Size(pair.1 / 2))), cut)
+
+  if pairs.size > 0 { halving_keeps_weight(pairs[..pairs.size - 1], cut) }
+}
