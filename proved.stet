@@ -46,6 +46,33 @@ pub fn merged(first: [Sale], second: [Sale], key: HashKey, options: Options) -> 
   profile
 }
 
+// The sales as a reader would give them if it knew that this number of units means none.
+pub spec fn without_units(sales: [Sale], placeholder: Int) -> [Sale] {
+  sales.map(sale => if sale.units == placeholder { Sale { ..sale, units: none } } else { sale })
+}
+
+// Marking a field that's counted in full always works, and gives the profile of the sales as if the
+// placeholder had been missing.
+pub fn mark_units(edit profile: Profile<Sale>, sales: [Sale], placeholder: Int) -> Size {
+  proved require is_profile_of(profile, sales), profile.fields()[2].is_counted_in_full()
+  claim succeeds and result == sales.count(sale => sale.units == placeholder)
+  claim is_profile_of(profile, without_units(sales, placeholder))
+
+  proof units_are_left_out(sales, placeholder)
+  profile.mark_missing("units", :integer(placeholder))
+}
+
+proof fn units_are_left_out(sales: [Sale], placeholder: Int) {
+  spec cleaned = without_units(sales, placeholder)
+  spec moved = sales.count(sale => sale.units == placeholder)
+  spec codes = sales.filter_map(sale => sale.units.map(n => i128(n)))
+  spec left = cleaned.filter_map(sale => sale.units.map(n => i128(n)))
+  claim left == codes.filter(code => code != placeholder) and left.size == codes.size - moved
+  claim cleaned.count(sale => sale.units is none) == sales.count(sale => sale.units is none) + moved
+
+  if sales.size > 0 { units_are_left_out(sales[..sales.size - 1], placeholder) }
+}
+
 pub proof fn months_are_exact(profile: Profile<Sale>, sales: [Sale]) {
   require is_profile_of(profile, sales)
   claim profile.fields()[0].bitmap_size() == 12
