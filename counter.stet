@@ -137,7 +137,6 @@ pub fn Counter.remove(edit self, value: T) -> Size {
   claim @added.values == (old @added.values).filter(other => other != value)
   claim @is_exact() and @capacity == old @capacity
 
-  proof removing_adds_no_distinct(@added.values, value)
   @added = proof_only(History { values: @added.values.filter(other => other != value) })
   @counts.swap_remove(value) else 0
 }

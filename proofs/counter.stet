@@ -51,14 +51,3 @@ proof fn sorted_counts_around(counts: [Size], at: Int) {
   claim counts.count(count => count > counts[at]) < counts.size - at
   claim counts.count(count => count >= counts[at]) >= counts.size - at
 }
-
-proof fn removing_adds_no_distinct<T: Key + Copy + Owned>(values: [T], gone: T) {
-  spec rest = values.filter(value => value != gone)
-  claim distinct_count(rest) <= distinct_count(values)
-  claim rest.size == values.size - values.count_of(gone)
-  claim every value: T {
-    rest.count_of(value) == if value == gone { 0 } else { values.count_of(value) }
-  }
-
-  pigeonhole(without_repeats(rest), value => value, without_repeats(values))
-}
