@@ -1,5 +1,5 @@
 # profiles
-A Stet package that profiles every field of any record type, without being told its fields. For each field path it reports how many values are missing, how many are distinct, the least and the greatest, any quantile, and the commonest values. Profiles of separate batches merge.
+A Stet package that profiles every field of any record type, without being told its fields. For each field path it reports how many values are missing, how many are distinct, the least and the greatest, any quantile, and the commonest values. Profiles of separate batches merge, and a placeholder such as "N/A" can be marked as missing afterward.
 
 Add it with `stet add DIR you/profiles`, where DIR is this folder. To call `new_key`, put `may use Random` below its entry in your package.stet. Or pass 16 secret random bytes of your own to `HashKey.from_bytes`.
 
@@ -51,7 +51,7 @@ A distinct count that's an estimate has a `~` before it. The second table has te
 
 | Field | What it is |
 |-|-|
-| `count`, `missing` | How many values were present, and how many were `none` or NaN. |
+| `count`, `missing` | How many values were present, and how many were `none`, NaN or marked as missing. |
 | `distinct()` | `:exact(n)` if the field is counted in full, or else `:estimate(n)` from a HyperLogLog sketch. |
 | `least()`, `greatest()` | Its extremes, or none if it has no values. They're always exact, and quantiles 0 and 1 return them. |
 | `quantile(fraction)` | The value whose rank is `fraction * count`, rounded up, give or take `rank_error()`. |
@@ -81,13 +81,43 @@ An end that's a named constant or arithmetic is only seen in a condition that do
 
 A type with private fields has to allow it, with `Order is Profiled { may read }`, and `{ may read; skip card }` leaves a field out. A `Url`, or another type that std won't print, has to be left out. A profile keeps some of the values themselves, so guard it as you do the records.
 
+## Marking a placeholder as missing
+If the second table shows a placeholder, `mark_missing(path, value)` corrects the profile without another pass over the feed. It moves each occurrence under that path from present to missing, and returns how many moved. The field then answers as if they had been missing when they were added.
+
+```stet
+data Person { age: Int? }
+
+fn main() {
+  ages: List<Int?> = [30, -999, 41, -999, none, 30, -999, 25]
+  var people = profiles.of(ages.map(age => Person { age }), profiles.new_key())
+  moved = people.mark_missing("age", :integer(-999))
+  Console.print("{moved} ages were placeholders.")
+  Console.print(people.table())
+}
+```
+```
+3 ages were placeholders.
+path  count  missing  distinct  least  median  p99  greatest  rank error
+age       4        4         3  25     30      41   41                 0
+```
+Give the value as `commonest()` lists it, such as `:text("N/A")`, or `:decimal(-100, 2)` for -1.00. A Char, a date or a big number is a `:text`, and an F32 is widened, as in `:float(F32(-999.9))`. It has to match exactly, though 0.0 and -0.0 are one value. If the field hasn't had it, none moves. You can go on adding and merging, but the mark isn't remembered, so a placeholder that arrives later is present until you mark it again.
+
+A request that can't be carried out fails with a `Refusal`, and changes nothing.
+
+| Refusal | When |
+|-|-|
+| `:no_such_path` | `get` doesn't find the path. |
+| `:nested_record`, `:collection_size`, `:variant_case` | The path is a nested record's, a collection's or a variant's own. The values inside them can be marked. |
+| `:different_kind`, `:different_places` | The value is of another kind than the field's, or has other decimal places. |
+| `:not_counted_in_full` | The field isn't counted in full, so it no longer knows how often a value occurred. Mark each batch before it's merged, if the batches are counted in full, or profile with a larger common capacity. A value beyond the field's extremes isn't refused, and none moves. |
+
 ## Options and keys
 `Profile.new` and `profiles.of` also take `Options { precision, quantile_capacity, common_capacity }`. The default precision of 14 gives 16,384 registers and a standard error of 0.8%. The default quantile capacity of 2,048 gives a rank error under 0.3% at four million values, and doubling it about halves that. The default common capacity of 1,000 lists up to that many values, with a count error under 0.1% of the field's count.
 
 Values are hashed with SipHash, so keep the key from whoever sends the feed. Keep the estimates from them too, or change the key, since enough estimates show which values collide. `merge` fails with a `Mismatch` unless both profiles have the same key and options.
 
 ## What's proved
-These hold for each call that returns. That a call doesn't panic is only tested. The claims about a `Profile<R>` are proved for sample types, and a program whose own claims rely on one proves it again for its R. Those about values are about the whole number or the text that's kept for each.
+These hold for each call that returns. That a call doesn't panic is only tested. The claims about a `Profile<R>` are proved for sample types, and a program whose own claims rely on one proves it again for its R. Those about values are about the whole number or the text that's kept for each. They hold after marks too, with the marked occurrences left out of the values that a field was given.
 - A profile keeps one field for each path that was found in its type, and no others, through adds and merges. Finding the paths is only tested.
 - A field gets a bitmap just when the range that was found for it is narrower than the register count, and the bitmap has one bit for each value in that range. Finding the range is only tested.
 - A distinct count is exact just when its field is counted in full, and is then the number of different values that it was given, after any adds and merges. An estimate is never more than the field's count.
@@ -97,8 +127,10 @@ These hold for each call that returns. That a call doesn't panic is only tested.
 - The count error is 0 just when the field is counted in full. A field with no bitmap lists no more values than the common capacity, and its count error is at most its count divided by one more than that capacity.
 - `add` raises `count()` by one, even for a record that's `none`, and no field loses a value. `profiles.of` counts as many records as it was given. Which field each value goes to is only tested, except for the sample below.
 - After `merge`, each field has just the values of both batches, and its present and missing counts are their sums. It's refused just when the keys or options differ, and then it changes nothing.
+- `mark_missing` takes just the occurrences of one value out of the field with that path, adds as many to its missing count, and returns that number. No other field changes, nor does `count()`, and the field's present and missing counts add up to what they did. Turning your `Value` into the one that's kept is only tested, except for the sample below.
+- A refused mark changes nothing. If the path is found and the value suits its field, it's refused just when the field isn't counted in full and the value lies within its extremes. Which values suit which fields, and the reason that's given, are only tested.
 - `new_key` makes its key of 16 random bytes, and `HashKey.from_bytes` keeps all 16.
-- [proved.stet](proved.stet) follows one sample record from end to end. It has a month, a text and an optional number. Each value goes to its own path, and two merged batches have the values of both together. The month has 12 bits, and its distinct count and its median are exact.
+- [proved.stet](proved.stet) follows one sample record from end to end. It has a month, a text and an optional number. Each value goes to its own path, and two merged batches have the values of both together. The month has 12 bits, and its distinct count and its median are exact. Marking the optional number, if it's counted in full, gives the profile of the same records with that number missing.
 
 ## What's checked at run time
 - A value that's outside its field's bitmap panics, so a range that was misread can't give a wrong exact count.
@@ -109,6 +141,7 @@ These hold for each call that returns. That a call doesn't panic is only tested.
 - The whole number or the text that's kept for a number, a time or a Char sorts as the value does, and turns back into it. Any other value that's kept as text sorts as that text, so the address 10.0.0.1 comes before 9.0.0.1.
 - Estimates are within three standard errors, and merging gives the same estimate as profiling the batches together.
 - A field's list has no value twice, and its ties go to the lesser value. Merging gives the same extremes as profiling the batches together, and for a field that's counted in full, the same list and quantiles.
+- A value of each kind can be marked in the form in which it's listed. After generated adds, merges and marks, a profile is compared with one whose marked values were `none`, and has the same estimates too.
 - The stated rank error is small, and so is a quantile sketch's memory.
 - A hash depends on every bit of the key and on the whole value. Values that are crafted against one key don't skew a count under another.
 - `fields()`, `get`, `table()` and `common_table()` show the right fields, values and numbers.

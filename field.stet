@@ -80,7 +80,8 @@ pub type Field {
       and every position in 0..seen.size { seen.has(position) == codes.has(low + position) }
   }
 
-// The codes that were added to a field, in order. Only proofs have these, and the texts.
+// The codes that were added to a field and haven't been marked as missing, in order. Only proofs
+// have these, and the texts.
 internal spec fn Field.codes(self) -> [i128] {
   match @summary {
     :narrow_numbers(_, _, common) | :numbers(_, _, common) => common.added.values
