@@ -1,7 +1,7 @@
 # Notes
 
 ## Open questions
-- **May a mark be refused for a field that isn't counted in full?** Here it is, since such a field no longer knows how often a value occurred, or which value would be its next least. Moving the listed count would leave some placeholders present, and break rules 8 and 9. It can't even tell that it hasn't had a value, unless that lies beyond its extremes. So a placeholder among a million different texts still has to be fixed in the reader, or marked in batches that are each counted in full.
+- **May a mark be refused for a field that isn't counted in full?** Here it is, since such a field no longer knows how often a value occurred, or which value would be its next least. Moving the listed count would leave some placeholders present, and break rules 8 and 9. A value between its extremes is refused even if it never occurred, since the field can't always tell. So a placeholder among a million different texts still has to be fixed in the reader, or marked in batches that are each counted in full.
 
 ## Rules that must always hold
 1. Every field path in my type has exactly one profile, and no profile names any other path.
@@ -29,7 +29,7 @@ In all of these rules, an occurrence that I've marked counts as one that was mis
 - Marking a value under a path moves each of its occurrences there from present to missing, and says how many moved. The field then answers as if they had been missing when I added them. If it later outgrows the common capacity, its quantiles are within its rank error, but may not be the very ones that it would have given.
 - The value has to match exactly, in the form in which the field lists it. If the field hasn't had it, none moves. That goes for NaN, a number outside the declared range, and a text of several Chars under a Char's path.
 - A mark isn't remembered, so a value that's added or merged in later is present.
-- A mark is refused, with its reason, for a path that `get` doesn't find, a nested record, a collection's size, a variant's case, a value of another kind, or one with other decimal places. It's also refused for a field that isn't counted in full, unless the value lies beyond its extremes, and then none moves.
+- A mark is refused, with its reason, for a path that `get` doesn't find, a nested record, a collection's size, a variant's case, a value of another kind, or one with other decimal places. It's also refused for a field that isn't counted in full, unless the value lies beyond its extremes or can never be present, as NaN can't, and then none moves.
 - Memory stays small, however many different values a feed has.
 - The second table has up to ten rows for each field, or as many as I ask for, from the top of its list. It leaves out a value whose count isn't above the count error. A share is of the field's present values, rounded down to a tenth of a percent.
 - Both tables put a text or a Char in double quotes, and so too whatever is profiled as its text, such as a date, unless it's a number. Quotes inside it aren't escaped. A value of more than 40 Chars is cut to 40, with … after it and after any closing quote.

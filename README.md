@@ -109,7 +109,7 @@ A request that can't be carried out fails with a `Refusal`, and changes nothing.
 | `:no_such_path` | `get` doesn't find the path. |
 | `:nested_record`, `:collection_size`, `:variant_case` | The path is a nested record's, a collection's or a variant's own. The values inside them can be marked. |
 | `:different_kind`, `:different_places` | The value is of another kind than the field's, or has other decimal places. |
-| `:not_counted_in_full` | The field isn't counted in full, so it no longer knows how often a value occurred. Mark each batch before it's merged, if the batches are counted in full, or profile with a larger common capacity. A value beyond the field's extremes isn't refused, and none moves. |
+| `:not_counted_in_full` | The field isn't counted in full, so it no longer knows how often a value occurred. Mark each batch before it's merged, if the batches are counted in full, or profile with a larger common capacity. A value that it can't have had, such as NaN or one beyond its extremes, isn't refused, and none moves. |
 
 ## Options and keys
 `Profile.new` and `profiles.of` also take `Options { precision, quantile_capacity, common_capacity }`. The default precision of 14 gives 16,384 registers and a standard error of 0.8%. The default quantile capacity of 2,048 gives a rank error under 0.3% at four million values, and doubling it about halves that. The default common capacity of 1,000 lists up to that many values, with a count error under 0.1% of the field's count.
@@ -128,7 +128,7 @@ These hold for each call that returns. That a call doesn't panic is only tested.
 - `add` raises `count()` by one, even for a record that's `none`, and no field loses a value. `profiles.of` counts as many records as it was given. Which field each value goes to is only tested, except for the sample below.
 - After `merge`, each field has just the values of both batches, and its present and missing counts are their sums. It's refused just when the keys or options differ, and then it changes nothing.
 - `mark_missing` takes just the occurrences of one value out of the field with that path, adds as many to its missing count, and returns that number. No other field changes, nor does `count()`, and the field's present and missing counts add up to what they did. Turning your `Value` into the one that's kept is only tested, except for the sample below.
-- A refused mark changes nothing. If the path is found and the value suits its field, it's refused just when the field isn't counted in full and the value lies within its extremes. Which values suit which fields, and the reason that's given, are only tested.
+- A refused mark changes nothing. If the path is found and the value suits its field, it's refused just when the field isn't counted in full and could have had the value, going by its extremes and its kind. Which values suit which fields, and the reason that's given, are only tested.
 - `new_key` makes its key of 16 random bytes, and `HashKey.from_bytes` keeps all 16.
 - [proved.stet](proved.stet) follows one sample record from end to end. It has a month, a text and an optional number. Each value goes to its own path, and two merged batches have the values of both together. The month has 12 bits, and its distinct count and its median are exact. Marking the optional number, if it's counted in full, gives the profile of the same records with that number missing.
 
