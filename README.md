@@ -117,20 +117,39 @@ A request that can't be carried out fails with a `Refusal`, and changes nothing.
 Values are hashed with SipHash, so keep the key from whoever sends the feed. Keep the estimates from them too, or change the key, since enough estimates show which values collide. `merge` fails with a `Mismatch` unless both profiles have the same key and options.
 
 ## What's proved
-These hold for each call that returns. That a call doesn't panic is only tested. The claims about a `Profile<R>` are proved for sample types, and a program whose own claims rely on one proves it again for its R. Those about values are about the whole number or the text that's kept for each. They hold after marks too, with the marked occurrences left out of the values that a field was given.
-- A profile keeps one field for each path that was found in its type, and no others, through adds and merges. Finding the paths is only tested.
-- A field gets a bitmap just when the range that was found for it is narrower than the register count, and the bitmap has one bit for each value in that range. Finding the range is only tested.
-- A distinct count is exact just when its field is counted in full, and is then the number of different values that it was given, after any adds and merges. An estimate is never more than the field's count.
-- A field's quantile is one of the values that it was given, and is within its stated rank error, after any adds and merges. That error is 0 if the field is counted in full.
-- A field that has values has a least and a greatest, unless it's a nested record. Each is a value that it was given, and none lies beyond them, after any adds and merges. The same goes for quantiles 0 and 1.
-- Each listed value occurred, and its count is neither above the true count nor more than the count error below it. A value that isn't listed occurred no more often than that error. Higher counts come first. That's so after any adds and merges.
+These rules hold after any adds, merges and marks. A marked occurrence no longer counts as a value that its field was given.
+
+**Paths and records**
+- A profile has one field for each path that was found in its type, and no others.
+- A field gets a bitmap just when the range that was found for it is narrower than the register count. The bitmap has one bit for each value in that range.
+- `add` raises `count()` by one, even for a record that's `none`, and no field loses a value. `profiles.of` counts as many records as it was given.
+
+**A field's answers.** A nested record has only its counts, so these are about the other fields.
+- A distinct count is exact just when the field is counted in full, and is then the number of different values that it was given. An estimate is never more than the field's count.
+- A quantile is one of the values that the field was given, and is within the stated rank error. That error is 0 if the field is counted in full.
+- A field that has values has a least and a greatest. It was given both, and nothing beyond them. The same goes for quantiles 0 and 1.
+- Each listed value occurred, and higher counts come first. A listed count is never too high, and is short by at most the count error. A value that isn't listed occurred no more often than that error.
 - The count error is 0 just when the field is counted in full. A field with no bitmap lists no more values than the common capacity, and its count error is at most its count divided by one more than that capacity.
-- `add` raises `count()` by one, even for a record that's `none`, and no field loses a value. `profiles.of` counts as many records as it was given. Which field each value goes to is only tested, except for the sample below.
-- After `merge`, each field has just the values of both batches, and its present and missing counts are their sums. It's refused just when the keys or options differ, and then it changes nothing.
-- `mark_missing` takes just the occurrences of one value out of the field with that path, adds as many to its missing count, and returns that number. No other field changes, nor does `count()`, and the field's present and missing counts add up to what they did. Turning your `Value` into the one that's kept is only tested, except for the sample below.
-- A refused mark changes nothing. If the path is found and the value suits its field, it's refused just when the field isn't counted in full and could have had the value, going by its extremes and its kind. Which values suit which fields, and the reason that's given, are only tested.
+
+**Merges, marks and keys**
+- After `merge`, each field has just the values of both batches, and its present and missing counts are their sums. A merge is refused just when the keys or options differ, and then it changes nothing.
+- `mark_missing` moves every occurrence of one value under that path from present to missing, and returns how many moved. No other value or field changes, nor does `count()`.
+- A refused mark changes nothing. A value that suits its field is never refused if the field is counted in full. In any other field it's refused unless it lies beyond the extremes, is NaN, or is a text that isn't one Char under a Char's path.
 - `new_key` makes its key of 16 random bytes, and `HashKey.from_bytes` keeps all 16.
-- [proved.stet](proved.stet) follows one sample record from end to end. It has a month, a text and an optional number. Each value goes to its own path, and two merged batches have the values of both together. The month has 12 bits, and its distinct count and its median are exact. Marking the optional number, if it's counted in full, gives the profile of the same records with that number missing.
+
+**One sample record.** [proved.stet](proved.stet) follows a record with a month, a text and an optional number from end to end.
+- Each value goes to its own path, and two merged batches have the values of both together.
+- The month has 12 bits, and its distinct count and its median are exact.
+- If the optional number is counted in full, marking a placeholder in it always works. Each field then has the values and the missing count that it would have had if the placeholder had been `none`.
+
+**Where the proofs stop.** These are only tested, apart from what's said of the sample:
+- Finding a type's paths and ranges, and sending each value to the right field.
+- Converting values. A field keeps each one as a whole number or a text, and the rules above are about those. Turning your value into that form and back isn't proved, whether you add it or mark it.
+- How close an estimate is, that a marked value leaves no trace in it, and that the rank error is small.
+- Which values suit which fields for marking, and the reason that a refusal gives.
+- That a call doesn't panic. The rules are about calls that return.
+
+The rules about a whole `Profile<R>` are proved for sample types. If your program's own claims rely on one, Stet proves it again for your R.
 
 ## What's checked at run time
 - A value that's outside its field's bitmap panics, so a range that was misread can't give a wrong exact count.
