@@ -33,3 +33,77 @@ test "a number is listed and marked with its commas" {
   after = field_at(profile, "")
   expect after.quantile(0.5) == :text("-7") and after.greatest() == :text("9,000")
 }
+
+type Written { words: Text }
+
+Written is Shown, FromText {
+  is_number = true
+
+  fn text(self) -> Text { @words }
+  fn read(text: Str) -> Written? { Written { words: text } }
+}
+
+// Says whether the first is the least and the second the greatest, in a profile of just these two.
+fn sorts_before(first: Str, second: Str) -> Bool {
+  field = field_at(profiles.of([Written { words: second }, Written { words: first }], key), "")
+  field.least() == :text(first) and field.greatest() == :text(second)
+}
+
+type Few = Int where 0 <= it <= 4
+type Exponent = Int where -4 <= it <= 4
+
+// A number in any of the forms that README.md lists.
+data Form {
+  digits: i32,
+  places: Few,
+  exponent: Exponent?,
+  has_plus: Bool,
+  has_capital: Bool,
+  least_whole_digits: Few,
+  comma_every: Few,
+}
+
+// In units of 10^-8.
+fn Form.value(self) -> i128 {
+  i128(@digits) * Int(10).pow(8 - @places + (@exponent else 0))
+}
+
+fn Form.words(self) -> Text {
+  plus = if @has_plus { "+" } else { "" }
+  var words: Text = if @digits < 0 { "-" } else { plus }
+  digits = Int(@digits).abs().zero_pad(@places + @least_whole_digits)
+  point = digits.size - @places
+  for at, digit in digits.char_list() {
+    if at == point { words.add(".") }
+    if 0 < at < point and @comma_every > 0 and (point - at) % @comma_every == 0 { words.add(",") }
+    words.push_char(digit)
+  }
+
+  if @exponent is some(power) {
+    words.add("{if @has_capital { "E" } else { "e" }}{if power < 0 { "" } else { plus }}{power}")
+  }
+
+  words
+}
+
+test "numbers sort by their values, whichever forms they print in" (forms: List<Form>) {
+  sorted = forms.sorted_by(form => form.value())
+  for at in 1..sorted.size {
+    (low, high) = (sorted[at - 1], sorted[at])
+    if low.value() < high.value() { expect sorts_before(low.words(), high.words()) }
+  }
+}
+
+// In byte order.
+const other_forms = [
+  "", " 5", "$5", "+-5", ",", ".", "1 000", "1.2.3", "10%", "1e", "9%", "Error", "Infinity", "e5",
+]
+
+test "any other form sorts beyond every number, on the side of its sign" (form: Form) {
+  for at, other in other_forms {
+    expect sorts_before(form.words(), other) and sorts_before("-{other}", form.words())
+    for later in other_forms[at + 1..] {
+      expect sorts_before(other, later) and sorts_before("-{other}", "-{later}")
+    }
+  }
+}
