@@ -16,6 +16,7 @@
 10. Merging gives the same extremes and distinct counts as profiling the batches together. For a field that's counted in full, it also gives the same list and quantiles.
 11. Marking changes no other field, nor the count of records, and the field's present and missing counts add up to what they did before.
 12. A refused mark changes nothing.
+13. A type that says it's a number gets its extremes and quantiles in numeric order, for each form that README.md lists.
 
 In all of these rules, an occurrence that I've marked counts as one that was missing when I added it.
 
@@ -40,7 +41,7 @@ In all of these rules, an occurrence that I've marked counts as one that was mis
 - If the type that's profiled isn't a record, its own path is the empty text.
 - Chars, Decimals, Durations and collections' sizes can have bitmaps. Floats, text, Moments and indexes never do.
 - A range runs from the lowest value that's declared to the highest, so `it is 1 | 2 | 4` has 4 bits. A test such as `it != 3` doesn't narrow it, and a variant or a Bool has a bit for each of its cases, whatever its `where` says.
-- A date, a UUID, an address or another type that's read from text is one value, and is profiled as its text. One that says `is_number` sorts as a number, as big numbers do, and its NaN is missing. A NanoDuration or a FileTime is its count of nanoseconds.
+- A date, a UUID, an address or another type that's read from text is one value, and is profiled as its text. A NanoDuration or a FileTime is its count of nanoseconds.
 - A type that hides its fields behind a stand-in is profiled as that stand-in, whose parts keep their paths, so an `idmap.Id` has `id.0` and `id.1`. But a BitSet is a set of its numbers.
 - A Path, or another safe string that prints, is profiled as what it prints.
 - An estimate is never more than the field's count.

@@ -81,6 +81,18 @@ An end that's a named constant or arithmetic is only seen in a condition that do
 
 A type with private fields has to allow it, with `Order is Profiled { may read }`, and `{ may read; skip card }` leaves a field out. A `Url`, or another type that std won't print, has to be left out. A profile keeps some of the values themselves, so guard it as you do the records.
 
+## Numbers that are kept as text
+A type that's profiled as its text, and says `is_number = true` in its `FromText` line, sorts as a number. It's still listed and marked as it prints, as in `:text("45,000")`.
+
+| It prints as | For example | And sorts |
+|-|-|-|
+| Digits, with or without a sign, commas, a point, and an exponent that fits in an Int | `7`, `+007`, `-45,000`, `1,234.50`, `.5`, `1e-7`, `2.5E+3` | By its value. A comma is always a thousands mark, so `1,5` is fifteen. |
+| `NaN` | | Not at all, since it's missing. |
+| Anything else that starts with `-` | `-Infinity`, `-9%` | Before every number, in byte order. |
+| Anything else | `Infinity`, `9%`, `$5`, `1 000` | After every number, in byte order, so `10%` comes before `9%`. |
+
+Two ways to print one number, such as `1000` and `1,000`, are different values that sort side by side.
+
 ## Marking a placeholder as missing
 If the second table shows a placeholder, `mark_missing(path, value)` corrects the profile without another pass over the feed. It moves each occurrence under that path from present to missing, and returns how many moved. The field then answers as if they had been missing when they were added.
 
@@ -157,7 +169,7 @@ The rules about a whole `Profile<R>` are proved for sample types. If your progra
 ## What's only tested
 - Each path has exactly one profile, there are no others, and each value goes to its own path's. Merged profiles of generated records are compared with a plain model, and each kind of collection with its own size and items.
 - Declared ranges are found, for each integer type and each form in the table above. For generated conditions, no value that meets one is outside the range that's found. A range goes to the field that it names, through each kind of wrapper, and a record with a thousand ranges builds quickly.
-- The whole number or the text that's kept for a number, a time or a Char sorts as the value does, and turns back into it. Any other value that's kept as text sorts as that text, so the address 10.0.0.1 comes before 9.0.0.1.
+- The whole number or the text that's kept for a number, a time or a Char sorts as the value does, and turns back into it. That's tried on generated numbers in each form that's listed above. Any other value that's kept as text sorts as that text, so the address 10.0.0.1 comes before 9.0.0.1.
 - Estimates are within three standard errors, and merging gives the same estimate as profiling the batches together.
 - A field's list has no value twice, and its ties go to the lesser value. Merging gives the same extremes as profiling the batches together, and for a field that's counted in full, the same list and quantiles.
 - A value of each kind can be marked in the form in which it's listed. After generated adds, merges and marks, a profile is compared with one whose marked values were `none`, and has the same estimates too.

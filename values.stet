@@ -91,8 +91,8 @@ pub fn float_code(number: F64) -> i128 {
 // Puts a prefix on a number's text, so that such texts sort as their numbers do. For a negative
 // number, each digit of the prefix is taken from 9.
 pub fn sortable_number(text: Str) -> Text {
-  // A word such as Infinity is further from 0 than any number.
-  digits = sortable_magnitude(text.trim_prefix("-").trim_prefix("+")) else "9"
+  // Any other text, such as Infinity, is further from 0 than any number.
+  digits = sortable_magnitude(text.strip_prefix("-") else text.trim_prefix("+")) else "9"
   if not text.starts_with("-") { return "{digits} {text}" }
 
   var reversed = ""
@@ -103,16 +103,19 @@ pub fn sortable_number(text: Str) -> Text {
 }
 
 // Returns where the point is, and then the digits from the first that isn't 0. Returns none if the
-// text isn't a number such as 12, 0.5 or 1e-7.
+// text isn't a number such as 12, 45,000, 0.5 or 1e-7.
 fn sortable_magnitude(text: Str) -> Text? {
-  lower = text.lower_ascii()
+  var lower = text.lower_ascii()
+  if lower.has(',') { lower = lower.replace(",", "") }
+
   (mantissa, exponent) = lower.cut('e')
   (whole, fraction) = mantissa.cut('.')
   digits = "{whole}{fraction else ""}"
-  if not digits.bytes.all(byte => byte.is_digit()) { return none }
+  if digits.is_empty() or not digits.bytes.all(byte => byte.is_digit()) { return none }
 
+  power = try (exponent else "0").to_int()
   zeros = digits.bytes.find_where(byte => byte != '0') else return "0"
-  point = i128(try (exponent else "0").to_int()) + whole.size - zeros
+  point = i128(power) + whole.size - zeros
 
   // Adding this gives every point 21 digits, the first of which is 4 or 5.
   "{point + 500_000_000_000_000_000_000}{digits[zeros..]}"
