@@ -1,6 +1,9 @@
 // A type's own method says nothing about how many items it holds, whatever it's called.
 
-import profiles
+import bitset { BitSet }
+import profiles { Profiled }
+import sorted { SortedSet }
+import type_parts { Optional }
 import ./helpers { counts, field_at, key }
 
 type Packet = distinct List<Text>
@@ -25,4 +28,93 @@ data Shelf { tray: Tray } where not tray.is_empty(), tray.value.size <= 4
 test "a list with an emptiness test of its own can have no items" {
   tray = field_at(profiles.of([Shelf { tray: Tray([]) }], key), "tray")
   expect tray.bitmap_size() == 5 and tray.least() == :integer(0)
+}
+
+// A distinct type can declare such methods. So can one that refines a type which lacks them, and a
+// trait can give them to an optional. Each says that it has one item, whatever it holds.
+type Own<T> = distinct T
+type Mask = BitSet where it.count() <= 256
+
+fn Own.size(self) -> Int { 1 }
+fn Own.is_empty(self) -> Bool { false }
+fn Mask.size(self) -> Int { 1 }
+
+trait Sized {
+  size(self) -> Int { 1 }
+  is_empty(self) -> Bool { false }
+}
+
+Optional<T> is Sized
+
+type Checked<T> = Own<T> where it.size() == 1 and not it.is_empty()
+
+// Each field reaches the methods in another way.
+data Ways<T> {
+  compared: Own<T>,
+  matched: Own<T>,
+  tested: Own<T>,
+  refined: Checked<T>,
+  boxed: Box<Own<T>>,
+  optional: Own<T>?,
+  nested: (Own<T>, Int),
+  twice: Own<Own<T>>,
+}
+  where 1 <= compared.size() <= 1,
+    matched.size() is 1,
+    not tested.is_empty(),
+    boxed.size() == 1 and not boxed.is_empty(),
+    optional?.size() is none | 1,
+    nested.0.size() == 1,
+    twice.size() == 1 and twice.value.size() == 1
+
+// Says whether each of the collections has the profile that it would have with no conditions.
+fn is_unlimited<T: Profiled + Copy + Owned>(items: T) -> Bool {
+  own = Own(items)
+  ways = Ways {
+    compared: own,
+    matched: own,
+    tested: own,
+    refined: own,
+    boxed: Box.of(own),
+    optional: own,
+    nested: (own, 0),
+    twice: Own(own),
+  }
+
+  profile = profiles.of([ways], key)
+  plain = field_at(profiles.of([items], key), "")
+  ["compared", "matched", "tested", "refined", "boxed", "optional", "nested.0", "twice"].all(
+    path => {
+      field = field_at(profile, path)
+      field.bitmap_size() == plain.bitmap_size() and field.least() == plain.least()
+    }
+  )
+}
+
+type Few = List<u8> where it.size <= 3
+
+test "any collection can be added, whatever a distinct type around it says" (
+  items: List<u8>,
+  few: Few,
+) {
+  expect is_unlimited(items) and is_unlimited<Few>(few) and is_unlimited(Box.of(items))
+  expect is_unlimited(Set.of(items)) and is_unlimited(SortedSet.of(items))
+  expect is_unlimited(Map.of(items, item => (item, item)))
+  expect is_unlimited(Heap<u8>.of(items, (a, b) => a < b))
+}
+
+data Masked { mask: Mask } where mask.size() == 1
+
+test "a BitSet can be added, whatever a type that refines it says" (items: List<u8>) {
+  mask = field_at(profiles.of([Masked { mask: BitSet.of(items.map(n => Size(n))) }], key), "mask")
+  expect mask.bitmap_size() is none and mask.least() == :integer(Set.of(items).size)
+}
+
+data Unsure { sized: List<u8>?, tested: List<u8>? }
+  where sized.size() == 1, not tested.is_empty(), tested?.size is none | ..=3
+
+test "an optional list can be added, whatever a trait says of the optional" (few: Few) {
+  profile = profiles.of([Unsure { sized: few, tested: few }], key)
+  expect profile.fields().map(field => field.bitmap_size()) == [none, 256, 4, 256]
+  expect field_at(profile, "sized").least() == :integer(few.size)
 }
