@@ -17,6 +17,7 @@
 11. Marking changes no other field, nor the count of records, and the field's present and missing counts add up to what they did before.
 12. A refused mark changes nothing.
 13. A type that says it's a number gets its extremes and quantiles in numeric order, for each form that README.md lists.
+14. A record that meets its type's conditions can always be added.
 
 In all of these rules, an occurrence that I've marked counts as one that was missing when I added it.
 
@@ -40,6 +41,7 @@ In all of these rules, an occurrence that I've marked counts as one that was mis
 - A variant's cases are ordered as they're declared. A case that holds one unnamed value has it at `payment.card`, and several at `payment.split.0` and so on.
 - If the type that's profiled isn't a record, its own path is the empty text.
 - Chars, Decimals, Durations and collections' sizes can have bitmaps. Floats, text, Moments and indexes never do.
+- A type's own method says nothing about how many items it holds, whatever it's called. So a distinct list's sizes are limited by `packet.value.size`, and never by `packet.size()` or `packet.is_empty()`.
 - A range runs from the lowest value that's declared to the highest, so `it is 1 | 2 | 4` has 4 bits. A test such as `it != 3` doesn't narrow it, and a variant or a Bool has a bit for each of its cases, whatever its `where` says.
 - A date, a UUID, an address or another type that's read from text is one value, and is profiled as its text. A NanoDuration or a FileTime is its count of nanoseconds.
 - A type that hides its fields behind a stand-in is profiled as that stand-in, whose parts keep their paths, so an `idmap.Id` has `id.0` and `id.1`. But a BitSet is a set of its numbers.

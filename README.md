@@ -168,7 +168,7 @@ The rules about a whole `Profile<R>` are proved for sample types. If your progra
 
 ## What's only tested
 - Each path has exactly one profile, there are no others, and each value goes to its own path's. Merged profiles of generated records are compared with a plain model, and each kind of collection with its own size and items.
-- Declared ranges are found, for each integer type and each form in the table above. For generated conditions, no value that meets one is outside the range that's found. A range goes to the field that it names, through each kind of wrapper, and a record with a thousand ranges builds quickly.
+- Declared ranges are found, for each integer type and each form in the table above. For generated conditions, no value that meets one is outside the range that's found. A range goes to the field that it names, through each kind of wrapper. A type's own `size` or `is_empty` method gives no range. A record with a thousand ranges builds quickly.
 - The whole number or the text that's kept for a number, a time or a Char sorts as the value does, and turns back into it. That's tried on generated numbers in each form that's listed above. Any other value that's kept as text sorts as that text, so the address 10.0.0.1 comes before 9.0.0.1.
 - Estimates are within three standard errors, and merging gives the same estimate as profiling the batches together.
 - A field's list has no value twice, and its ties go to the lesser value. Merging gives the same extremes as profiling the batches together, and for a field that's counted in full, the same list and quantiles.

@@ -77,10 +77,11 @@ SortedSet<T: Profiled + Key + Ordered> is Profiled {
   }
 }
 
-// Its stand-in has the words that it's stored in, and not its numbers.
+// Its stand-in has the words that it's stored in, and not its numbers. It has no `size`, so a
+// condition on one is about someone else's method.
 BitSet is Profiled {
-  fn describe(edit layout: Layout, path: Str, conditions: [Condition]) {
-    describe_items<Int>(edit layout, path, declared_sizes(conditions))
+  fn describe(edit layout: Layout, path: Str, _: [Condition]) {
+    describe_items<Int>(edit layout, path, declared_sizes([]))
   }
 
   fn add_to(self, edit tally: Tally, at: Size) { add_items(@list(), edit tally, at) }

@@ -38,7 +38,8 @@ pub fn conditions_in(rules: [Rule]) -> List<Condition> {
   conditions
 }
 
-fn steps_of(name: Str) -> List<Text> { name.split('.').map(step => Text(step.trim_suffix("?"))) }
+// Going into an optional is a step of its own, so `tutor?.age` has three.
+fn steps_of(name: Str) -> List<Text> { name.replace("?", ".?").split('.').map(step => Text(step)) }
 
 // Cuts a condition into terms that all have to hold.
 fn required_terms(tokens: [Str]) -> List<List<Str>> {
@@ -60,8 +61,17 @@ pub fn by_next_step(conditions: [Condition]) -> Map<Text, List<Condition>> {
   groups
 }
 
-// Returns the conditions on a Box, a Frozen or a distinct type as conditions on what it holds. Its
-// `.value` always means that, and never a field that has the same name.
+// Returns the conditions on a distinct type or an optional that are about what it holds, which
+// `step` leads to. It has none of its contents' members, so any other step is a method of its own.
+pub fn conditions_through(step: Str, conditions: [Condition]) -> List<Condition> {
+  conditions.filter_map(outer => match outer.steps[..] {
+    [] => outer
+    [next, ..] => if next == step { past_next_step(outer) } else { none }
+  })
+}
+
+// Returns the conditions on a Box or a Frozen as conditions on what it holds, whose members it has.
+// Its `.value` always means that, and never a field that has the same name.
 pub fn conditions_on_contents(conditions: [Condition]) -> List<Condition> {
   conditions.map(outer => if outer.steps is ["value", ..] { past_next_step(outer) } else { outer })
 }

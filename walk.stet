@@ -9,7 +9,9 @@ import system
 import time
 import type_parts { Array, Optional, Read, Refused, Slice }
 import ./bounds { Bounds, unbounded }
-import ./conditions { Condition, allowed_by, by_next_step, conditions_in, conditions_on_contents }
+import ./conditions {
+  Condition, allowed_by, by_next_step, conditions_in, conditions_on_contents, conditions_through,
+}
 import ./layout { Layout, part_path, part_step }
 import ./tally { Tally }
 import ./values { float_code, sortable_number }
@@ -30,7 +32,7 @@ pub trait Profiled reads {
 
 Optional<T: Profiled> is Profiled {
   fn describe(edit layout: Layout, path: Str, conditions: [Condition]) {
-    T.describe(edit layout, path, conditions)
+    T.describe(edit layout, path, conditions_through("?", conditions))
   }
 
   fn add_to(self, edit tally: Tally, at: Size) {
@@ -46,14 +48,30 @@ Read<T: Profiled> is Profiled {
   fn add_to(self, edit tally: Tally, at: Size) { T.add_to(self, edit tally, at) }
 }
 
-// A refined or distinct type, a Box or a Frozen shares the path of what it wraps.
+Box<T: Profiled> is Profiled {
+  fn describe(edit layout: Layout, path: Str, conditions: [Condition]) {
+    T.describe(edit layout, path, conditions_on_contents(conditions))
+  }
+
+  fn add_to(self, edit tally: Tally, at: Size) { T.add_to(@value, edit tally, at) }
+}
+
+Frozen<T: Profiled + Owned> is Profiled {
+  fn describe(edit layout: Layout, path: Str, conditions: [Condition]) {
+    T.describe(edit layout, path, conditions_on_contents(conditions))
+  }
+
+  fn add_to(self, edit tally: Tally, at: Size) { T.add_to(@value, edit tally, at) }
+}
+
+// A refined or distinct type shares the path of what it wraps.
 every wrapper of Profiled is Profiled {
   fn describe(edit layout: Layout, path: Str, conditions: [Condition]) {
     own = conditions_in(Self.facts.rules)
 
     // Only a refined type has rules. A distinct type with a `where` refines one that has none.
     on_inner = if Self.facts.rules.is_empty() {
-      conditions_on_contents(conditions)
+      conditions_through("value", conditions)
     } else {
       (by_next_step(own).get("it") else []) + conditions
     }
