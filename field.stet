@@ -127,6 +127,26 @@ internal spec fn Field.is_counted_in_full(self) -> Bool {
   @bitmap_size() is not none or @different_values() <= @capacity()
 }
 
+// How many copies of values a field has in memory. The rest of it has a fixed size.
+spec fn Field.values_held(self) -> Int {
+  match @summary {
+    :counts_only => 0
+    :narrow_numbers(_, _, common) => common.size()
+    :numbers(_, quantiles, common) => quantiles.values_held() + common.size()
+    :texts(_, quantiles, common) => quantiles.values_held() + common.size()
+  }
+}
+
+// A field that's counted in full holds each different value once, however often it was given it.
+pub proof fn repeats_take_no_memory(field: Field) {
+  require field.is_counted_in_full()
+  claim field.values_held() == field.different_values()
+
+  if field.summary is :narrow_numbers(low, seen, _) {
+    positions_count_distinct(field.codes(), low, seen.size)
+  }
+}
+
 // Says whether the two profile the same path in the same way.
 internal spec fn Field.is_like(self, other: Field) -> Bool {
   @path == other.path

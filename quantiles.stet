@@ -90,6 +90,11 @@ spec fn total_weight<T: Owned>(levels: [Level<T>]) -> Int {
   levels.sum(level => level.weight * level.values.size)
 }
 
+// How many copies of values the sketch has in memory.
+pub spec fn QuantileSketch.values_held(self) -> Int {
+  @levels.sum(level => level.values.size) + if @extremes is none { 0 } else { 2 }
+}
+
 pub fn QuantileSketch.new(capacity: Capacity) -> QuantileSketch<T> {
   claim result.added.values == []
 
