@@ -18,6 +18,7 @@
 12. A refused mark changes nothing.
 13. A type that says it's a number gets its extremes and quantiles in numeric order, for each form that README.md lists.
 14. A record that meets its type's conditions can always be added.
+15. A field that's counted in full takes no more memory when a value repeats, even after merges and marks.
 
 In all of these rules, an occurrence that I've marked counts as one that was missing when I added it.
 
@@ -32,7 +33,6 @@ In all of these rules, an occurrence that I've marked counts as one that was mis
 - The value has to match exactly, in the form in which the field lists it. If the field hasn't had it, none moves. That goes for NaN, a number outside the declared range, and a text of several Chars under a Char's path.
 - A mark isn't remembered, so a value that's added or merged in later is present.
 - A mark is refused, with its reason, for a path that `get` doesn't find, a nested record, a collection's size, a variant's case, a value of another kind, or one with other decimal places. It's also refused for a field that isn't counted in full, unless the value lies beyond its extremes or can never be present, as NaN can't, and then none moves.
-- Memory stays small, however many different values a feed has.
 - The second table has up to ten rows for each field, or as many as I ask for, from the top of its list. It leaves out a value whose count isn't above the count error. A share is of the field's present values, rounded down to a tenth of a percent.
 - Both tables put a text or a Char in double quotes, and so too whatever is profiled as its text, such as a date, unless it's a number. Quotes inside it aren't escaped. A value of more than 40 Chars is cut to 40, with … after it and after any closing quote.
 - Text sorts in byte order, and not by length. So do addresses, which puts 10.0.0.1 before 9.0.0.1.

@@ -128,6 +128,19 @@ A request that can't be carried out fails with a `Refusal`, and changes nothing.
 
 Values are hashed with SipHash, so keep the key from whoever sends the feed. Keep the estimates from them too, or change the key, since enough estimates show which values collide. `merge` fails with a `Mismatch` unless both profiles have the same key and options.
 
+## Memory
+Values are kept whole, so a field of long texts takes about their size times the number that it holds. A field that's counted in full holds each different value once, however often it repeats.
+
+Any other field holds up to the common capacity's number of values for its list, and more for its quantiles, among which a value may repeat. Those grow by up to one quantile capacity each time that the count doubles. With the default options, expect about these:
+
+| Values added | Held at once | If each is 100 KB |
+|-|-|-|
+| 3,000 | 3,000 | 300 MB |
+| 100,000 | 9,000 | 900 MB |
+| 4,000,000 | 15,000 | 1.5 GB |
+
+Asking for a quantile or a table copies them, which can briefly double that. To hold fewer, lower both capacities, or skip the field.
+
 ## What's proved
 These rules hold after any adds, merges and marks. A marked occurrence no longer counts as a value that its field was given.
 
@@ -142,6 +155,7 @@ These rules hold after any adds, merges and marks. A marked occurrence no longer
 - A field that has values has a least and a greatest. It was given both, and nothing beyond them. The same goes for quantiles 0 and 1.
 - Each listed value occurred, and higher counts come first. A listed count is never too high, and is short by at most the count error. A value that isn't listed occurred no more often than that error.
 - The count error is 0 just when the field is counted in full. A field with no bitmap lists no more values than the common capacity, and its count error is at most its count divided by one more than that capacity.
+- Between calls, a field that's counted in full holds just one copy of each different value. How many bytes that takes is only tested.
 
 **Merges, marks and keys**
 - After `merge`, each field has just the values of both batches, and its present and missing counts are their sums. A merge is refused just when the keys or options differ, and then it changes nothing.
@@ -173,6 +187,6 @@ The rules about a whole `Profile<R>` are proved for sample types. If your progra
 - Estimates are within three standard errors, and merging gives the same estimate as profiling the batches together.
 - A field's list has no value twice, and its ties go to the lesser value. Merging gives the same extremes as profiling the batches together, and for a field that's counted in full, the same list and quantiles.
 - A value of each kind can be marked in the form in which it's listed. After generated adds, merges and marks, a profile is compared with one whose marked values were `none`, and has the same estimates too.
-- The stated rank error is small, and so is a quantile sketch's memory.
+- The stated rank error is small, and a quantile sketch holds few of its values. A few long texts take under 50 MB, however they're repeated, merged and marked.
 - A hash depends on every bit of the key and on the whole value. Values that are crafted against one key don't skew a count under another.
 - `fields()`, `get`, `table()` and `common_table()` show the right fields, values and numbers.

@@ -8,8 +8,8 @@
 part proofs/counter
 
 import ./quantiles {
-  Cut, History, count_before, is_greatest, is_least, is_near_rank, pairs_before,
-  true_counts_weigh_the_same, weighted_at_rank,
+  Capacity, Cut, History, QuantileSketch, count_before, is_greatest, is_least, is_near_rank,
+  pairs_before, true_counts_weigh_the_same, weighted_at_rank,
 }
 
 pub type Counter<T: Key + Ordered + Copy + Owned> {
@@ -63,6 +63,31 @@ pub fn add_text(edit counter: Counter<Text>, text: Str) {
   proof more_values_are_as_distinct(old counter.added.values, [text])
   proof keys_are_distinct(counter.counts, counter.added.values)
   counter.error += make_room(edit counter.counts, counter.capacity)
+}
+
+// Says whether it would be exact after this value was added.
+pub fn Counter.has_room_for(self, value: T) -> Bool {
+  claim result == (distinct_count(@added.values + [value]) <= @capacity)
+
+  @is_exact() and (@size() < @capacity or @counts.has(value))
+}
+
+pub fn has_room_for_text(counter: Counter<Text>, text: Str) -> Bool {
+  claim result == (distinct_count(counter.added.values + [text]) <= counter.capacity)
+
+  counter.is_exact() and (counter.size() < counter.capacity or counter.counts.has(text))
+}
+
+// Says whether it would be exact after the other was merged into it.
+pub fn Counter.has_room_for_all(self, other: Counter<T>) -> Bool {
+  require other.capacity == @capacity
+  claim result == (distinct_count(@added.values + other.added.values) <= @capacity)
+
+  proof more_values_are_as_distinct(@added.values, other.added.values)
+  proof new_keys_are_new_values(self, other)
+  @is_exact()
+    and other.is_exact()
+    and @size() + other.counts.count((value, _) => not @counts.has(value)) <= @capacity
 }
 
 // Lowers the counts by 1 if a new value has just made them too many. Returns how far they fell.
@@ -194,4 +219,12 @@ pub fn Counter.at_rank(self, rank: Int) -> T {
   }
 
   weighted_at_rank(weighted, rank)
+}
+
+// Returns a quantile sketch of all that were added.
+pub fn Counter.sketch(self, capacity: Capacity) -> QuantileSketch<T> {
+  require @is_exact()
+  claim result.added.values == @added.values
+
+  QuantileSketch.of_counts(@counts.map((value, count) => (value, count)), capacity, @added)
 }

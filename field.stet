@@ -47,7 +47,8 @@ pub fn DistinctCount.count(self) -> Int {
 pub data CommonValue { value: Value, count: Size }
 
 // The sketches only answer once `common` has had to drop a value. Beside a bitmap, it has room for
-// the whole range, and so never does.
+// the whole range, and so never does. The quantile sketch is empty until then, since it would keep
+// a copy of a value for each time that it repeats.
 type Summary =
   | counts_only
   | narrow_numbers(low: i128, seen: Bitmap, common: Counter<i128>)
@@ -65,12 +66,8 @@ pub type Field {
   summary: Summary,
 }
   claim @summary is :counts_only or @count == @codes().size + @texts().size
-  claim if @summary is :numbers(_, quantiles, common) {
-    quantiles.added.values == common.added.values
-  }
-  claim if @summary is :texts(_, quantiles, common) {
-    quantiles.added.values == common.added.values
-  }
+  claim if @summary is :numbers(_, quantiles, common) { backs_up(quantiles, common) }
+  claim if @summary is :texts(_, quantiles, common) { backs_up(quantiles, common) }
 
   // A bitmap has a bit for each code that was added, and no other bit is set.
   claim if @summary is :narrow_numbers(low, seen, common) {
@@ -79,6 +76,14 @@ pub type Field {
       and every code in codes { low <= code < low + seen.size }
       and every position in 0..seen.size { seen.has(position) == codes.has(low + position) }
   }
+
+// Says whether the sketch has no values while the counter is exact, and all of them afterward.
+spec fn backs_up<T: Key + Ordered + Copy + Owned>(
+  quantiles: QuantileSketch<T>,
+  common: Counter<T>,
+) -> Bool {
+  quantiles.added.values == if common.is_exact() { [] } else { common.added.values }
+}
 
 // The codes that were added to a field and haven't been marked as missing, in order. Only proofs
 // have these, and the texts.
@@ -436,7 +441,11 @@ internal fn Field.add_code(edit self, code: i128, key: HashKey) {
     }
     :numbers(sketch, quantiles, common) => {
       sketch.add(key.hash_number(code))
-      quantiles.add(code)
+      if not common.has_room_for(code) {
+        catch_up(edit quantiles, common)
+        quantiles.add(code)
+      }
+
       common.add(code)
     }
     :counts_only | :texts(_, _, _) => panic("this kind of field has no codes")
@@ -452,9 +461,25 @@ internal fn Field.add_text(edit self, text: Str, key: HashKey) {
 
   :texts(sketch, quantiles, common) = edit @summary else panic("this kind of field has no texts")
   sketch.add(key.hash_text(text))
-  quantiles.add(text)
+  if not counter.has_room_for_text(common, text) {
+    catch_up(edit quantiles, common)
+    quantiles.add(text)
+  }
+
   counter.add_text(edit common, text)
   @count += 1
+}
+
+// Gives the sketch the counter's values, unless it has them already. This has to come before the
+// counter first drops one.
+fn catch_up<T: Key + Ordered + Copy + Owned>(
+  edit quantiles: QuantileSketch<T>,
+  common: Counter<T>,
+) {
+  proved require backs_up(quantiles, common)
+  claim quantiles.added.values == common.added.values
+
+  if common.is_exact() { quantiles = common.sketch(quantiles.capacity) }
 }
 
 // Moves each occurrence of a value from present to missing, and returns how many moved.
@@ -473,15 +498,20 @@ internal fn Field.mark_missing(edit self, value: Value, key: HashKey) -> Size fa
       code = code_of_value(value) else return 0
       removed = common.remove(code)
       if removed > 0 { seen.remove(Int(code - low)) }
+      prove every kept in common.added.values { low <= kept < low + seen.size }
+      prove every position in 0..seen.size {
+        seen.has(position) == common.added.values.has(low + position)
+      }
+
       removed
     }
     :numbers(sketch, quantiles, common) => {
       code = code_of_value(value) else return 0
-      remove(code, edit sketch, edit quantiles, edit common, kept => key.hash_number(kept))
+      remove(code, edit sketch, quantiles, edit common, kept => key.hash_number(kept))
     }
     :texts(sketch, quantiles, common) => {
       text = @kind.text_of_value(value)
-      remove(text, edit sketch, edit quantiles, edit common, kept => key.hash_text(kept))
+      remove(text, edit sketch, quantiles, edit common, kept => key.hash_text(kept))
     }
   }
 
@@ -494,17 +524,15 @@ internal fn Field.mark_missing(edit self, value: Value, key: HashKey) -> Size fa
 fn remove<T: Key + Ordered + Copy + Owned>(
   value: T,
   edit sketch: HyperLogLog,
-  edit quantiles: QuantileSketch<T>,
+  quantiles: QuantileSketch<T>,
   edit common: Counter<T>,
   hash: pure fn(T) -> u64,
 ) -> Size fails Refusal {
   spec values = old common.added.values
-  proved require quantiles.added.values == common.added.values
+  proved require backs_up(quantiles, common)
   claim succeeds == ((old common).is_exact() or is_beyond(values, value))
   claim if fails {
-    identical(sketch, old sketch)
-      and identical(quantiles, old quantiles)
-      and identical(common, old common)
+    identical(sketch, old sketch) and identical(common, old common)
   }
 
   claim if succeeds {
@@ -512,7 +540,7 @@ fn remove<T: Key + Ordered + Copy + Owned>(
       and result == values.size - common.added.values.size
   }
 
-  claim quantiles.added.values == common.added.values and common.capacity == old common.capacity
+  claim backs_up(quantiles, common) and common.capacity == old common.capacity
 
   if not common.is_exact() {
     // Only the extremes are still exact, so any value between them may have occurred.
@@ -526,12 +554,10 @@ fn remove<T: Key + Ordered + Copy + Owned>(
   removed = common.remove(value)
   if removed == 0 { return 0 }
 
-  // The sketches will answer if the field outgrows its counter. They can't forget a value, so
-  // they're made again from those that are left.
-  counts = common.commonest()
+  // The distinct-count sketch will answer if the field outgrows its counter. It can't forget a
+  // value, so it's made again from those that are left.
   sketch = HyperLogLog(sketch.precision)
-  for (kept, _) in counts { sketch.add(hash(kept)) }
-  quantiles = QuantileSketch.of_counts(counts, quantiles.capacity, common.added)
+  for (kept, _) in common.commonest() { sketch.add(hash(kept)) }
   removed
 }
 
@@ -550,19 +576,39 @@ internal fn Field.merge(edit self, other: Field) {
     :numbers(sketch, quantiles, common) => {
       :numbers(more_sketch, more_quantiles, more_common) = other.summary else panic(unlike_fields)
       sketch.merge(more_sketch)
-      quantiles.merge(more_quantiles)
-      common.merge(more_common)
+      merge_values(edit quantiles, edit common, more_quantiles, more_common)
     }
     :texts(sketch, quantiles, common) => {
       :texts(more_sketch, more_quantiles, more_common) = other.summary else panic(unlike_fields)
       sketch.merge(more_sketch)
-      quantiles.merge(more_quantiles)
-      common.merge(more_common)
+      merge_values(edit quantiles, edit common, more_quantiles, more_common)
     }
   }
 
   @count += other.count
   @missing += other.missing
+}
+
+fn merge_values<T: Key + Ordered + Copy + Owned>(
+  edit quantiles: QuantileSketch<T>,
+  edit common: Counter<T>,
+  more_quantiles: QuantileSketch<T>,
+  more_common: Counter<T>,
+) {
+  proved require backs_up(quantiles, common), backs_up(more_quantiles, more_common)
+  claim common.added.values == old common.added.values + more_common.added.values
+  claim backs_up(quantiles, common) and common.capacity == old common.capacity
+
+  if not common.has_room_for_all(more_common) {
+    catch_up(edit quantiles, common)
+    if more_common.is_exact() {
+      quantiles.merge(more_common.sketch(quantiles.capacity))
+    } else {
+      quantiles.merge(more_quantiles)
+    }
+  }
+
+  common.merge(more_common)
 }
 
 const unlike_fields = "one column with the same options has one kind of summary"

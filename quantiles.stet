@@ -149,11 +149,15 @@ pub fn QuantileSketch.of_counts(
     }
 
     spec (earlier_levels, earlier) = (levels, counts)
-    odd = counts.filter(pair => pair.1 % 2 == 1).map(pair => pair.0)
+    odd = counts.filter_map(pair => if pair.1 % 2 == 1 { pair.0 } else { none })
     spec moved = odd
     levels.push(Level { weight, values: odd })
-    counts = counts.map(pair => (pair.0, Size(pair.1 / 2)))
+    for edit pair in counts { pair.1 /= 2 }
+    prove counts == earlier.map(pair => (pair.0, Size(pair.1 / 2)))
     proof halving_keeps_total(earlier)
+    prove earlier.sum(pair => pair.1) == moved.size + 2 * counts.sum(pair => pair.1)
+    prove total_weight(levels) == total_weight(earlier_levels) + weight * moved.size
+    prove total_weight(levels) + 2 * weight * counts.sum(pair => pair.1) == count
     prove every cut: Cut<T> {
       weight_before(levels, cut) + 2 * weight * pairs_before(counts, cut)
         == count_before(added.values, cut)
@@ -168,6 +172,8 @@ pub fn QuantileSketch.of_counts(
     weight *= 2
   }
 
+  prove counts.sum(pair => pair.1) == 0
+  prove total_weight(levels) == count
   var sketch = QuantileSketch { capacity, count, levels, extremes, added }
   sketch.compact_full_levels()
   sketch

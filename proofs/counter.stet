@@ -34,6 +34,33 @@ proof fn counts_are_of_values<T: Key + Ordered + Copy + Owned>(counter: Counter<
   }
 }
 
+proof fn new_keys_are_new_values<T: Key + Ordered + Copy + Owned>(
+  first: Counter<T>,
+  second: Counter<T>,
+) {
+  spec all = first.added.values + second.added.values
+  spec new_keys = second.counts.keys().filter(value => not first.counts.has(value))
+  claim if first.error == 0 and second.error == 0 {
+    distinct_count(all)
+      == first.counts.size + second.counts.count((value, _) => not first.counts.has(value))
+  }
+
+  if first.error == 0 and second.error == 0 {
+    prove new_keys.size == second.counts.count((value, _) => not first.counts.has(value))
+    prove new_keys.all_distinct(value => value)
+    prove every value in new_keys { not first.counts.keys().has(value) and all.has(value) }
+    prove every value in first.counts.keys() { all.has(value) }
+    prove (first.counts.keys() + new_keys).all_distinct(value => value)
+    prove every value in first.counts.keys() + new_keys { without_repeats(all).has(value) }
+    pigeonhole(first.counts.keys() + new_keys, value => value, without_repeats(all))
+    prove every value in first.added.values { first.counts.has(value) }
+    prove every value in second.added.values { second.counts.has(value) }
+    prove every value in second.added.values { first.counts.has(value) or new_keys.has(value) }
+    prove every value in all { (first.counts.keys() + new_keys).has(value) }
+    pigeonhole(without_repeats(all), value => value, first.counts.keys() + new_keys)
+  }
+}
+
 proof fn lowering_takes_from_each(counts: [Size], amount: Size) {
   claim counts.filter(count => count > amount).map(count => count - amount).sum()
       + amount * counts.count(count => count >= amount)

@@ -89,7 +89,7 @@ proof fn true_counts_add_up<T: Ordered + Exact>(pairs: [(T, Size)], values: [T])
 
 proof fn halving_keeps_total<T: Ordered + Exact>(pairs: [(T, Size)]) {
   claim pairs.sum(pair => pair.1)
-    == pairs.filter(pair => pair.1 % 2 == 1).size
+    == pairs.filter_map(pair => if pair.1 % 2 == 1 { pair.0 } else { none }).size
       + 2 * pairs.map(pair => (pair.0, Size(pair.1 / 2))).sum(pair => pair.1)
 
   if pairs.size > 0 { halving_keeps_total(pairs[..pairs.size - 1]) }
@@ -97,7 +97,7 @@ proof fn halving_keeps_total<T: Ordered + Exact>(pairs: [(T, Size)]) {
 
 proof fn halving_keeps_weight<T: Ordered + Exact>(pairs: [(T, Size)], cut: Cut<T>) {
   claim pairs_before(pairs, cut)
-    == count_before(pairs.filter(pair => pair.1 % 2 == 1).map(pair => pair.0), cut)
+    == count_before(pairs.filter_map(pair => if pair.1 % 2 == 1 { pair.0 } else { none }), cut)
       + 2 * pairs_before(pairs.map(pair => (pair.0, Size(pair.1 / 2))), cut)
 
   if pairs.size > 0 { halving_keeps_weight(pairs[..pairs.size - 1], cut) }

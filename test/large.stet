@@ -34,6 +34,19 @@ fn has_about(field: Field, distinct: Int) -> Bool {
   field.distinct() is some(:estimate(estimate)) and (estimate - distinct).abs() <= distinct / 41
 }
 
+// Each batch is counted in full, with values that repeat, and so has no quantile sketch of its own.
+fn check_small_batches(key: HashKey, repeats: Int) {
+  var merged = Profile<Int>.new(key)
+  for batch in List.filled_by(count, at => at / repeats).chunks(1000 * repeats) {
+    merged.merge(profiles.of(batch, key))
+  }
+
+  field = merged.get("") else fail Wrong { what: "the path" }
+  some(:integer(median)) = field.quantile(0.5) else fail Wrong { what: "a median" }
+  check(field.rank_error() <= count * 3 / 1000, "the rank error with {repeats} repeats")
+  check((median * repeats - count / 2).abs() <= field.rank_error() + repeats, "the merged median")
+}
+
 fn main() {
   key = HashKey.from_bytes([1; 16])
   start = Clock.monotonic()
@@ -63,4 +76,6 @@ fn main() {
       else fail Wrong { what: "a quantile" }
     check((answer + 1 - count / 100 * percent).abs() <= id.rank_error(), "percentile {percent}")
   }
+
+  for repeats in [1, 7, 255] { check_small_batches(key, repeats) }
 }

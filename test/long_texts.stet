@@ -41,7 +41,21 @@ fn add_five_texts() {
   check(body.count == 10_000 and body.distinct() == :exact(5), "the five texts' counts")
 }
 
+fn merge_and_mark() {
+  var profile = Profile<Doc>.new(key)
+  for batch in 0..1000 {
+    profile.merge(profiles.of(List.filled_by(7, at => Doc { body: page(batch * 7 + at) }), key))
+    if batch == 499 {
+      check(profile.mark_missing("body", :text(page(0))) == 700, "the mark")
+    }
+  }
+
+  body = checked_body(profile)
+  check(body.count == 6300 and body.distinct() == :exact(5), "the merged counts")
+}
+
 fn main() {
   add_one_text()
   add_five_texts()
+  merge_and_mark()
 }

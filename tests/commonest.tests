@@ -70,7 +70,9 @@ test "a field is counted in full up to the common capacity, and no further" {
   expect full.commonest().size == 1000 and full.quantile(0.5) == :integer(499)
 
   over = field_of(numbers + [1000])
-  expect over.distinct() is some(:estimate(_)) and over.count_error() > 0 and over.rank_error() > 0
+  expect over.distinct() is some(:estimate(_)) and over.count_error() > 0
+  expect over.quantile(0.5) == :integer(500) and over.rank_error() == 0
+  expect field_of(numbers + List.filled_by(2000, at => 1000 + at)).rank_error() > 0
 }
 
 test "a field of few texts has exact quantiles, however small its sketch" (text: Text) {
