@@ -13,3 +13,11 @@ pub fn counts<R: Profiled>(profile: Profile<R>, path: Str) -> (Int, Int) {
   field = field_at(profile, path)
   (field.count, field.missing)
 }
+
+// Its line is private to this module, so no other can rely on it.
+pub type Seat = distinct Int
+
+Seat is Shown, FromText {
+  fn text(self) -> Text { "seat {Int(self)}" }
+  fn read(text: Str) -> Seat? { Seat(try text.trim_prefix("seat ").to_int()) }
+}

@@ -107,3 +107,36 @@ test "any other form sorts beyond every number, on the side of its sign" (form: 
     }
   }
 }
+
+type Digits = distinct List<Char>
+type Amount = distinct Text
+type Figure = Text where it.size <= 99
+
+Digits is Shown, FromText {
+  is_number = true
+
+  fn text(self) -> Text { @value.map(digit => "{digit}").join("") }
+  fn read(text: Str) -> Digits? { Digits(text.char_list()) }
+}
+
+Amount is Shown, FromText {
+  is_number = true
+
+  fn text(self) -> Text { Text(self) }
+  fn read(text: Str) -> Amount? { Amount(text) }
+}
+
+Figure is Shown, FromText {
+  is_number = true
+
+  fn text(self) -> Text { self[..] }
+  fn read(text: Str) -> Figure? { Figure.of(text) }
+}
+
+test "a list or a text that says it's a number sorts as one too" (forms: List<Form>) {
+  texts = forms.map(form => form.words()) + ["NaN"]
+  expected = profiles.of(texts.map(words => Written { words }), key).table()
+  expect profiles.of(texts.map(text => Digits(text.char_list())), key).table() == expected
+  expect profiles.of(texts.map(text => Amount(text)), key).table() == expected
+  expect profiles.of(texts.map(text => Figure(text)), key).table() == expected
+}

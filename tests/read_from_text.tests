@@ -1,9 +1,11 @@
 // Which of the types that are read from text are one value, and which keep their paths.
 
+import addr { Endpoint }
 import codec
-import profiles
+import profiles { Profiled }
 import system { FileName }
-import ./helpers { field_at, key, paths }
+import time { YearMonth }
+import ./helpers { Seat, field_at, key, paths }
 
 data Row<T> { x: T }
 
@@ -49,3 +51,69 @@ test "a distinct number keeps its order and its range" {
   month = field_at(profiles.of<Month>([9, 10, 12], key), "")
   expect month.bitmap_size() == 12 and month.least() == :integer(9)
 }
+
+fn has_profile_of<T: Profiled, U: Profiled>(values: [T], others: [U]) -> Bool {
+  (profile, expected) = (profiles.of(values, key), profiles.of(others, key))
+  profile.table() == expected.table()
+    and profile.fields().map(field => (field.bitmap_size(), field.commonest()))
+      == expected.fields().map(field => (field.bitmap_size(), field.commonest()))
+}
+
+fn is_its_text<T: Profiled + Shown>(values: [T]) -> Bool {
+  has_profile_of(values, values.map(value => "{value}"))
+}
+
+// Only its text matters here, so it's never read.
+type Tagged<T: Shown + Owned> = distinct T
+
+Tagged<T> is Shown, FromText {
+  fn text(self) -> Text { "<{@value}>" }
+  fn read(_: Str) -> Tagged<T>? { none }
+}
+
+type Flat<T> = distinct T
+type Short = List<Int> where it.size <= 3
+type Known = Id where it.value[0] > 0
+
+fn tagged<T: Shown + Owned + Copy>(values: [T]) -> List<Tagged<T>> {
+  values.map(value => Tagged(value))
+}
+
+test "each file name, and each distinct list or array that's read from text, is its text" (
+  names: List<List<u8>>,
+  lists: List<List<Text>>,
+  arrays: List<[Int; 2]>,
+  short: List<Short>,
+  ids: List<Known>,
+) {
+  expect is_its_text(names.filter_map(bytes => FileName.of(bytes)))
+  expect is_its_text(tagged(lists)) and is_its_text(tagged(arrays)) and is_its_text(tagged(short))
+  expect is_its_text(tagged(lists.map(list => Flat(list))))
+  expect is_its_text(ids) and is_its_text(ids.map(id => Flat(id)))
+  expect has_profile_of(ids.map(id => Box.of(id)), ids)
+}
+
+data Point { x: Int, y: Int }
+type Checked = List<Int> where it.size <= 3
+
+Checked is Shown, FromText {
+  fn text(self) -> Text { "{@size} numbers" }
+  fn read(_: Str) -> Checked? { none }
+}
+
+test "any other distinct or refined type is profiled as what it wraps" (
+  numbers: List<i8>,
+  texts: List<Text>,
+  points: List<Point>,
+  sets: List<Set<Int>>,
+  short: List<Short>,
+) {
+  expect has_profile_of(tagged(numbers), numbers) and has_profile_of(tagged(texts), texts)
+  expect has_profile_of(tagged(points), points) and has_profile_of(tagged(sets), sets)
+  expect has_profile_of(short.map(list => Flat(list)), short)
+  expect has_profile_of(short.map(list => Checked(list)), short)
+  expect has_profile_of(numbers.map(n => Seat(Int(n))), numbers.map(n => Int(n)))
+}
+
+expect paths<YearMonth>() == ["year", "month"]
+expect paths<Endpoint>() == ["address", "port"]
