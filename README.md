@@ -67,6 +67,7 @@ A field is *counted in full* if it has a bitmap, or has had no more different va
 | A nested record or a tuple | `customer` has only counts, and `customer.email` or `point.0` a part. |
 | A list, an array, a set or a heap | `prices` has the sizes, and `prices[]` the items. |
 | A map | `tags` has the sizes, and there are `tags[key]` and `tags[value]`. |
+| A date, a UUID, a file name, or a distinct list or array that's `FromText` | `id` is one value, which is its text. |
 | A variant | `payment` has the cases, and `payment.voucher.code` what a case holds. |
 
 A field gets a bitmap if its declared range has fewer values than a sketch has registers. That covers a Bool, a u8 or a variant too. A range may be declared in a `where` on the field, on its type or on a record around it:
@@ -79,7 +80,7 @@ A field gets a bitmap if its declared range has fewer values than a sketch has r
 
 An end that's a named constant or arithmetic is only seen in a condition that does nothing but compare one field with its ends. So write `where 1 <= a <= top, 1 <= b <= top`, with a comma in place of `and`. Even then it isn't seen for a nested field such as `it.age`, for a Char, or for the size of a sorted map or set. If a range isn't seen, the field is profiled like one with no range, and `bitmap_size()` is none.
 
-A type with private fields has to allow it, with `Order is Profiled { may read }`, and `{ may read; skip card }` leaves a field out. A `Url`, or another type that std won't print, has to be left out. A profile keeps some of the values themselves, so guard it as you do the records.
+A type with private fields has to allow it, with `Order is Profiled { may read }`, and `{ may read; skip card }` leaves a field out. A `Url`, or another type that std won't print, has to be left out. If a list or a text of your own is `FromText`, and is profiled from another module, that line has to be `pub`. A profile keeps some of the values themselves, so guard it as you do the records.
 
 ## Numbers that are kept as text
 A type that's profiled as its text, and says `is_number = true` in its `FromText` line, sorts as a number. It's still listed and marked as it prints, as in `:text("45,000")`.
@@ -181,7 +182,7 @@ The rules about a whole `Profile<R>` are proved for sample types. If your progra
 - A value that's outside its field's bitmap panics, so a range that was misread can't give a wrong exact count.
 
 ## What's only tested
-- Each path has exactly one profile, there are no others, and each value goes to its own path's. Merged profiles of generated records are compared with a plain model, and each kind of collection with its own size and items.
+- Each path has exactly one profile, there are no others, and each value goes to its own path's. Merged profiles of generated records are compared with a plain model, and each kind of collection with its own size and items. A file name, and a distinct list or array that's read from text, is compared with its text.
 - Declared ranges are found, for each integer type and each form in the table above. For generated conditions, no value that meets one is outside the range that's found. A range goes to the field that it names, through each kind of wrapper. A type's own `size` or `is_empty` method gives no range. A record with a thousand ranges builds quickly.
 - The whole number or the text that's kept for a number, a time or a Char sorts as the value does, and turns back into it. That's tried on generated numbers in each form that's listed above. Any other value that's kept as text sorts as that text, so the address 10.0.0.1 comes before 9.0.0.1.
 - Estimates are within three standard errors, and merging gives the same estimate as profiling the batches together.

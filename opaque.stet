@@ -3,21 +3,6 @@
 
 part of walk
 
-fn describe_printed<T: FromText>(edit layout: Layout, path: Str) {
-  layout.add(path, if T.is_number { :number_as_text } else { :text })
-}
-
-fn add_printed<T: FromText>(value: T, edit tally: Tally, at: Size) {
-  text = "{value}"
-  if not T.is_number {
-    tally.add_text(at, text)
-  } else if text == "NaN" {
-    tally.add_missing(at)
-  } else {
-    tally.add_text(at, sortable_number(text))
-  }
-}
-
 big.Integer is Profiled {
   fn describe(edit layout: Layout, path: Str, _: [Condition]) { layout.add(path, :number_as_text) }
   fn add_to(self, edit tally: Tally, at: Size) { add_printed(self, edit tally, at) }
@@ -47,6 +32,12 @@ system.FileTime is Profiled {
   fn add_to(self, edit tally: Tally, at: Size) {
     tally.add_code(at, i128(@seconds) * 1_000_000_000 + @subsecond_nanos)
   }
+}
+
+// Its bytes are public, but it's one value.
+system.FileName is Profiled {
+  fn describe(edit layout: Layout, path: Str, _: [Condition]) { layout.add(path, :text) }
+  fn add_to(self, edit tally: Tally, at: Size) { add_printed(self, edit tally, at) }
 }
 
 every FromText is Profiled {

@@ -1,6 +1,6 @@
 // Goes through the parts of any type, to list its field paths and to count its values.
 
-part collections, scalars, opaque
+part collections, scalars, opaque, printed
 
 import big
 import bitset { BitSet }
@@ -14,7 +14,7 @@ import ./conditions {
 }
 import ./layout { Layout, part_path, part_step }
 import ./tally { Tally }
-import ./values { float_code, sortable_number }
+import ./values { Kind, float_code, sortable_number }
 
 // The two members have to visit a type's parts in the same order, since a value finds its column
 // by position.
@@ -64,9 +64,12 @@ Frozen<T: Profiled + Owned> is Profiled {
   fn add_to(self, edit tally: Tally, at: Size) { T.add_to(@value, edit tally, at) }
 }
 
-// A refined or distinct type shares the path of what it wraps.
-every wrapper of Profiled is Profiled {
+// A refined or distinct type shares the path of what it wraps, and is profiled as that unless it's
+// one value that's read from text.
+every MaybePrinted + wrapper of Profiled is Profiled {
   fn describe(edit layout: Layout, path: Str, conditions: [Condition]) {
+    if Self.printing() is some(printing) { return layout.add(path, printing.kind()) }
+
     own = conditions_in(Self.facts.rules)
 
     // Only a refined type has rules. A distinct type with a `where` refines one that has none.
@@ -80,6 +83,7 @@ every wrapper of Profiled is Profiled {
   }
 
   fn add_to(self, edit tally: Tally, at: Size) {
+    if Self.printing() is some(printing) { return printing.add(@printed_text(), edit tally, at) }
     for part in Self { self[part].add_to(edit tally, at) }
   }
 }
