@@ -10,6 +10,7 @@ type Test =
   | negated(Test)
   | both(Test, Test)
   | either(Test, Test)
+  | branch(Test, Test, Test)
 
 fn Link.value(self, subject: Int, other: Int) -> Int {
   match self {
@@ -57,6 +58,11 @@ fn Test.holds(self, a: Int, b: Int) -> Bool {
     :negated(inner) => not inner.holds(a, b)
     :both(left, right) => left.holds(a, b) and right.holds(a, b)
     :either(left, right) => left.holds(a, b) or right.holds(a, b)
+    :branch(head, first, second) => if head.holds(a, b) {
+      first.holds(a, b)
+    } else {
+      second.holds(a, b)
+    }
   }
 }
 
@@ -78,6 +84,8 @@ fn Test.source(self) -> Text {
     :both(left, right) =>
       [left, right].map(side => side.source_in_parentheses_if(side is :either(..))).join(" and ")
     :either(left, right) => "{left.source()} or {right.source()}"
+    :branch(head, first, second) =>
+      "if {head.source()} \{ {first.source()} } else \{ {second.source()} }"
   }
 }
 
@@ -109,4 +117,11 @@ test "a chain between two literals allows just the values between them" {
 
   bounds = bounds_of("{chain.source()} and b != 0")
   for a in numbers { expect bounds.has(a) == chain.holds(a, 0) }
+}
+
+test "a range is seen before an `if` and after one" (head: Test, first: Test, second: Test) {
+  branch = "if ({head.source()}) and a == 2 \{ {first.source()} } else \{ {second.source()} }"
+  for source in ["1 <= a <= 3 and {branch}", "a >= 1 and {branch} and a <= 3"] {
+    expect bounds_of(source) == Bounds { low: 1, high: 3 }
+  }
 }

@@ -31,3 +31,83 @@ data Period { month: Int, closed: Bool, n: Int }
 expect bits<Wait>() == 10_001
 expect ["boxed", "frozen", "slice"].map(path => bits<Held>(path)) == [5, 5, 5]
 expect bits<Period>("month") == 12
+
+type Blank = u8 where '\t' <= it <= '\r' or it == '\x20'
+type Quote = Char where it is '\"'..='\''
+
+test "each value between two escapes has a bit" (blanks: List<Blank>, quotes: List<Quote>) {
+  (blank, quote) = (field_at(profiles.of(blanks, key), ""), field_at(profiles.of(quotes, key), ""))
+  expect blank.bitmap_size() == 24 and blank.distinct() == :exact(Set.of(blanks).size)
+  expect quote.bitmap_size() == 6 and quote.distinct() == :exact(Set.of(quotes).size)
+}
+
+type Boxed = Box<List<u8>>
+
+data Sizes {
+  below: Boxed,
+  between: Boxed,
+  falling: Boxed,
+  equal: Boxed,
+  doubled: Boxed,
+  negated: Boxed,
+  either: Boxed,
+  longer: Boxed,
+  branched: Boxed,
+  shared: Boxed,
+}
+  where below.size < top,
+    1 <= between.size <= top,
+    top > falling.size >= 2,
+    equal.size == top,
+    doubled.size <= 2 * top,
+    not negated.size <= top,
+    either.size <= top or below.size < 9,
+    top == 4 <= longer.size,
+    if branched.size <= top { true } else { true },
+    top <= shared.size <= longer.size
+
+fn boxed(size: Size) -> Boxed { Box.of(List.filled(size, u8(0))) }
+
+test "a constant limits a boxed list's size just where the condition needs it to" {
+  sizes = Sizes {
+    below: boxed(3),
+    between: boxed(4),
+    falling: boxed(3),
+    equal: boxed(4),
+    doubled: boxed(8),
+    negated: boxed(9),
+    either: boxed(9),
+    longer: boxed(9),
+    branched: boxed(9),
+    shared: boxed(9),
+  }
+
+  lists = profiles.of([sizes], key).fields().filter(field => field.kind is :collection)
+  expect lists.map(field => field.bitmap_size()) == [4, 4, 2, 1, 9, none, none, none, none, none]
+}
+
+type Usd = Decimal(2)
+type Upto<n> = Int where 0 <= it <= n
+
+fn top_of() -> Int { 4 }
+
+const limit: Usd = 25
+const step = 5ms
+const computed = top_of()
+const names: List<Text> = ["a", "b"]
+
+// README.md names each of these as an end that can't be known.
+data Unknown {
+  price: Usd where 0 <= it <= limit * 2,
+  wait: Duration where 0s <= it <= step * 2,
+  called: Int where 1 <= it <= computed,
+  position: Int where 0 <= it < names.size,
+  generic: Upto<4>,
+}
+
+test "a field whose end can't be known has no bitmap, and takes any of its values" {
+  unknown = Unknown { price: 50, wait: 10ms, called: 4, position: 1, generic: 4 }
+  for field in profiles.of([unknown], key).fields() {
+    expect field.bitmap_size() is none and field.distinct() == :exact(1)
+  }
+}
