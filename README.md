@@ -74,8 +74,8 @@ A field gets a bitmap if its declared range has fewer values than a sketch has r
 
 | Written as | For example |
 |-|-|
-| Comparisons | `1 <= it <= 12`, `0 <= start < end <= 100`, `'A' <= it <= 'F'`, `1 <= it.size <= 4`, `18 <= it.age <= 120` |
-| A pattern | `it is 0..=100`, `it is 1 \| 2 \| 4`, `weekday is none \| 1..=7`, `tutor?.age is none \| 18..=70` |
+| Comparisons | `1 <= it <= 12`, `0 <= start < end <= 100`, `'A' <= it <= 'F'`, `'\u{400}' <= it <= '\u{8ff}'`, `1 <= it.size <= 4`, `18 <= it.age <= 120` |
+| A pattern | `it is 0..=100`, `it is 1 \| 2 \| 4`, `it is '\t' \| ','`, `weekday is none \| 1..=7`, `tutor?.age is none \| 18..=70` |
 | Those, joined by `and` or `or` | `1 <= a <= 5 and 1 <= b <= 5`, `1 <= it <= 12 and it != 3` |
 
 An end that's a named constant or arithmetic is only seen in a condition that does nothing but compare one field with its ends. So write `where 1 <= a <= top, 1 <= b <= top`, with a comma in place of `and`. Even then it isn't seen for a nested field such as `it.age`, for a Char, or for the size of a sorted map or set. If a range isn't seen, the field is profiled like one with no range, and `bitmap_size()` is none.

@@ -30,7 +30,10 @@ pub fn code_of_words(written: Str, scale: Scale) -> i128? {
 
 // Writes a character, or a number in another base, in base 10.
 fn words_of(literal: Str) -> Text? {
-  if literal.char_list() is ['\'', c, '\''] { return "{Int(c)}" }
+  if literal.strip_prefix("'") is some(rest) {
+    return "{try code_of_char(try rest.strip_suffix("'"))}"
+  }
+
   if not (try literal.get(0)).is_digit() { return none }
 
   radix = match literal.first_bytes(2) {
@@ -46,4 +49,19 @@ fn words_of(literal: Str) -> Text? {
   }
 
   "{number}"
+}
+
+// Takes what's between a character's quotes.
+fn code_of_char(written: Str) -> Int? {
+  match written.char_list() {
+    [c] => Int(c)
+    ['\\', 'n'] => Int('\n')
+    ['\\', 'r'] => Int('\r')
+    ['\\', 't'] => Int('\t')
+    ['\\', '0'] => 0
+    ['\\', c] => Int(c)
+    ['\\', 'x', ..] => Int(try written[2..].parse_digits(16))
+    ['\\', 'u', '{', .., '}'] => Int(try written[3..written.size - 1].parse_digits(16))
+    else => none
+  }
 }
