@@ -6,7 +6,7 @@
 ## Rules that must always hold
 1. Every field path in my type has exactly one profile, and no profile names any other path.
 2. Each value that I add is counted once, under its own path, as present or as missing.
-3. A field whose declared range is narrower than the register count gets a bitmap with one bit for each value in that range, and its distinct count is exact. That covers the forms of range that README.md lists, and a type needn't restate one. A range in any other form gets no bitmap.
+3. A field whose declared range is narrower than the register count gets a bitmap with one bit for each value in that range, and its distinct count is exact. That covers the forms of range that README.md lists, and a type needn't restate one. An end in any other form is taken as not declared.
 4. Merging two batches' profiles gives the same counts as profiling the batches together.
 5. A quantile is never further from the rank that I asked for than the rank error that its profile states.
 6. A sender who sees neither my key nor the estimates can't craft values that skew a distinct count.

@@ -76,9 +76,20 @@ A field gets a bitmap if its declared range has fewer values than a sketch has r
 |-|-|
 | Comparisons | `1 <= it <= 12`, `0 <= start < end <= 100`, `'A' <= it <= 'F'`, `'\u{400}' <= it <= '\u{8ff}'`, `1 <= it.size <= 4`, `18 <= it.age <= 120` |
 | A pattern | `it is 0..=100`, `it is 1 \| 2 \| 4`, `it is '\t' \| ','`, `weekday is none \| 1..=7`, `tutor?.age is none \| 18..=70` |
-| Those, joined by `and` or `or` | `1 <= a <= 5 and 1 <= b <= 5`, `1 <= it <= 12 and it != 3` |
+| Those, joined by `and` or `or` | `1 <= a <= 5 and 1 <= b <= 5`, `1 <= it <= 12 and it != 3`, `1 <= month <= 12 and if closed { … }` |
 
-An end that's a named constant or arithmetic is only seen in a condition that does nothing but compare one field with its ends. So write `where 1 <= a <= top, 1 <= b <= top`, with a comma in place of `and`. Even then it isn't seen for a nested field such as `it.age`, for a Char, or for the size of a sorted map or set. If a range isn't seen, the field is profiled like one with no range, and `bitmap_size()` is none.
+An end that's written out is seen in each of those, and so is arithmetic on durations that are written out, such as `2 * 5ms`. An end that's a named constant, or arithmetic on whole numbers, is only seen in a condition that does nothing but compare one field with its ends. So write `where 1 <= a <= top, 1 <= b <= top`, with a comma in place of `and`. Even then, these ends can't be known:
+
+| An end that's | For example |
+|-|-|
+| Arithmetic on a constant that's a Decimal or a Duration | `it <= limit * 2` |
+| A call other than `min` or `max`, or a constant that's computed by one | `it <= Usd(3)`, or `it <= top` after `const top = top_of()` |
+| The size of a constant List | `it < names.size` |
+| A type's size parameter | `type Upto<n> = Int where 0 <= it <= n` |
+| Named or computed, for a Char, a nested field, a `.value` or a SortedSet's size | `it <= last_letter`, `it.age <= oldest`, `packet.value.size <= top` |
+| Named or computed, below the size of a slice, a SortedMap or a collection in a Box or a Frozen | `fewest <= items.size` |
+
+A range isn't followed from one condition or `and` to the next, so `0 <= start, start < end, end <= 100` gives neither field both ends. Write it as one chain. Nor is a range seen inside an `if` or a `match`, or in a condition that has both one of those and an `or`. A field is profiled as if an end that isn't seen hadn't been declared, so `bitmap_size()` is then usually none.
 
 A type with private fields has to allow it, with `Order is Profiled { may read }`, and `{ may read; skip card }` leaves a field out. A `Url`, or another type that std won't print, has to be left out. If a list or a text of your own is `FromText`, and is profiled from another module, that line has to be `pub`. A profile keeps some of the values themselves, so guard it as you do the records.
 
@@ -183,7 +194,7 @@ The rules about a whole `Profile<R>` are proved for sample types. If your progra
 
 ## What's only tested
 - Each path has exactly one profile, there are no others, and each value goes to its own path's. Merged profiles of generated records are compared with a plain model, and each kind of collection with its own size and items. A file name, and a distinct list or array that's read from text, is compared with its text.
-- Declared ranges are found, for each integer type and each form in the table above. For generated conditions, no value that meets one is outside the range that's found. A range goes to the field that it names, through each kind of wrapper. A type's own `size` or `is_empty` method gives no range. A record with a thousand ranges builds quickly.
+- Declared ranges are found, for each integer type and each form in the first table of ranges. Each escape has its character's code, and generated arithmetic on durations has its result. For generated conditions, no value that meets one is outside the range that's found. A range goes to the field that it names, through each kind of wrapper. A type's own `size` or `is_empty` method gives no range. A record with a thousand ranges builds quickly.
 - The whole number or the text that's kept for a number, a time or a Char sorts as the value does, and turns back into it. That's tried on generated numbers in each form that's listed above. Any other value that's kept as text sorts as that text, so the address 10.0.0.1 comes before 9.0.0.1.
 - Estimates are within three standard errors, and merging gives the same estimate as profiling the batches together.
 - A field's list has no value twice, and its ties go to the lesser value. Merging gives the same extremes as profiling the batches together, and for a field that's counted in full, the same list and quantiles.

@@ -1,17 +1,61 @@
 // Reads a number that's written in a condition as one of a field's codes.
 
 import time
+import ./tokens { inside_parentheses }
 
 // What a field's codes count.
 pub type Scale = items | whole_numbers | decimal_places(Int) | microseconds
 
-// Returns the code of a literal and its sign, or none if the tokens are anything else.
+// Returns the code of a literal and its sign, or of arithmetic on literals that gives a duration.
+// Returns none if the tokens are anything else.
 pub fn code_of_literal(tokens: [Str], scale: Scale) -> i128? {
+  if scale is :microseconds { return result_of(tokens) }
+
   match tokens {
     ["-", literal] => code_of_words("-{try words_of(literal)}", scale)
     [literal] => code_of_words(try words_of(literal), scale)
     else => none
   }
+}
+
+// Works out arithmetic on whole numbers and durations, which count microseconds. The compiler only
+// does that for whole numbers. Returns none if a part of it is longer than a Duration can be.
+fn result_of(tokens: [Str]) -> i128? {
+  at = last_operator(tokens, ["+", "-"])
+    else last_operator(tokens, ["*", "/", "%"])
+    else return operand(tokens)
+
+  // allow(may-not-terminate): each call has less of the source than the one before.
+  (left, right) = (try result_of(tokens[..at]), try result_of(tokens[at + 1..]))
+  number = try match tokens[at] {
+    "+" => left.checked_add(right)
+    "-" => left.checked_sub(right)
+    "*" => left.checked_mul(right)
+    "/" => if right == 0 { none } else { left / right }
+    else => if right == 0 { none } else { left % right }
+  }
+
+  if Duration.checked_from_micros(try Int.of(number)) is none { none } else { number }
+}
+
+// A minus that comes first, or after another operator, is a sign.
+fn last_operator(tokens: [Str], operators: [Str]) -> Size? {
+  for at in reverse 1..tokens.size {
+    if operators.has(tokens[at]) and tokens[at - 1] is not ("+" | "-" | "*" | "/" | "%") {
+      return at
+    }
+  }
+
+  none
+}
+
+fn operand(tokens: [Str]) -> i128? {
+  if tokens is ["-", ..] { return -(try operand(tokens[1..])) }
+  if inside_parentheses(tokens) is some(inner) { return result_of(inner) }
+
+  [literal] = tokens else return none
+  words = try words_of(literal)
+  code_of_words(words, :whole_numbers) else code_of_words(words, :microseconds)
 }
 
 // Returns the code of a number in base 10, or of a duration.

@@ -4,33 +4,47 @@
 // constants. Any other is read from its source. Whatever can't be read is left out, which is safe,
 // since the bounds are then only wider.
 
-import type_parts { End, Range, Rule, Unit }
+import type_parts { End, Limit, Range, Rule, Unit }
 import ./bounds { Bounds, no_codes, unbounded }
 import ./codes { Scale, code_of_literal, code_of_words }
 import ./tokens { inside_parentheses, names_in, tokens_of }
 
 // A condition that mentions a part, which its tokens call `name`, such as `it.pets.size`. `steps`
 // is what's left of that name, from the type that's being described down to the part.
-pub data Condition { name: Str, steps: List<Text>, tokens: List<Str> = [], range: Range? = none }
+pub data Condition {
+  name: Str,
+  steps: List<Text>,
+  tokens: List<Str> = [],
+  range: Range? = none,
+
+  // The value of the constant that this size is compared with, if that's all that the rule does.
+  size_limit: Int? = none,
+}
 
 // What to look for in a condition's source.
 data Subject { name: Text, scale: Scale }
 
 // Returns a condition for each name in a type's rules. The first step of each is a record's field,
 // or a refined type's `it`.
-pub fn conditions_in(rules: [Rule]) -> List<Condition> {
+pub fn conditions_in(rules: [Rule], limits: [Limit]) -> List<Condition> {
+  limit_of_rule = Map.of(limits, limit => (limit.rule, limit))
   var conditions = List<Condition>()
-  for rule in rules {
+  for at, rule in rules {
     if rule.range is some(range) {
       name = if range.part.is_empty() { "it" } else { range.part }
       conditions.push(Condition { name, steps: steps_of(name), range })
       continue
     }
 
+    whole = tokens_of(rule.source) else continue
+    is_plain = not has_block(whole) and not whole.any(token => token is "and" | "or" | "not")
+    limit = if is_plain { limit_of_rule.get(at) } else { none }
+
     // Each field gets only the terms that name it, since a wide record may have a term for each.
-    for tokens in required_terms(tokens_of(rule.source) else continue) {
+    for tokens in required_terms(whole) {
       for name in names_in(tokens) {
-        conditions.push(Condition { name, steps: steps_of(name), tokens })
+        size_limit = if is_size_of(limit?.part, name) { limit?.size } else { none }
+        conditions.push(Condition { name, steps: steps_of(name), tokens, size_limit })
       }
     }
   }
@@ -38,16 +52,26 @@ pub fn conditions_in(rules: [Rule]) -> List<Condition> {
   conditions
 }
 
+fn is_size_of(part: Str?, name: Str) -> Bool {
+  part is some(field) and name == "{if field.is_empty() { "it" } else { field }}.size"
+}
+
 // Going into an optional is a step of its own, so `tutor?.age` has three.
 fn steps_of(name: Str) -> List<Text> { name.replace("?", ".?").split('.').map(step => Text(step)) }
 
 // Cuts a condition into terms that all have to hold.
 fn required_terms(tokens: [Str]) -> List<List<Str>> {
-  if has_block(tokens) or tokens.has("or") { return [tokens.list()] }
-  tokens.split_where(token => token == "and").map(term => term.list())
+  if tokens.has("or") { return [tokens.list()] }
+
+  // Once an `if` or the like has started, an `and` may belong to its head.
+  var terms = tokens.split_where(token => token == "and").map(term => term.list())
+  stop = terms.find_where(term => term.any(starts_head) or has_block(term))
+  if stop is some(at) { terms.truncate(at) }
+  terms
 }
 
-// Where there's a block, an `and` may belong to the head of an `if` or a `match`.
+fn starts_head(token: Str) -> Bool { token is "if" | "match" | "every" | "any" | "with" }
+
 fn has_block(tokens: [Str]) -> Bool { tokens.any(token => token.starts_with("\{")) }
 
 // Groups the conditions by their next step, which each of them then takes.
@@ -97,7 +121,23 @@ fn Condition.bounds(self, scale: Scale) -> Bounds {
     (_, []) => @name
   }
 
-  Subject { name, scale }.bounds_in(@tokens)
+  subject = Subject { name, scale }
+  bounds = subject.bounds_in(@tokens)
+  limit = @size_limit else return bounds
+  if scale is :items { bounds.overlap(subject.bounds_of_limit(@tokens, limit)) } else { bounds }
+}
+
+// The compiler gives no range for a slice, or a collection in a Box or a Frozen. But it does give
+// the constant that's just above its size, which the source may only name.
+fn Subject.bounds_of_limit(self, tokens: [Str], limit: i128) -> Bounds {
+  (links, signs) = rising_chain(tokens)
+  at = links.find_where(link => @is_named_by(link)) else return unbounded
+  match (at, signs[..]) {
+    (_, ["=="]) => Bounds { low: limit, high: limit }
+    (0, ["<"]) | (1, ["<" | "<=", "<"]) => Bounds { ..unbounded, high: limit - 1 }
+    (0, ["<="]) | (1, ["<" | "<=", "<="]) => Bounds { ..unbounded, high: limit }
+    else => unbounded
+  }
 }
 
 fn bounds_of_range(range: Range, scale: Scale) -> Bounds {
@@ -154,22 +194,16 @@ fn Subject.is_emptiness_test(self, method: Str) -> Bool {
 
 // In a chain such as `0 <= start < end <= 100`, each literal limits every other link.
 fn Subject.bounds_of_chain(self, tokens: [Str]) -> Bounds {
-  var links = tokens.split_where(is_comparison), signs = tokens.filter(is_comparison)
-
   // These may be the brackets of a list of types, as in `limit<4>()` or `limit<List<Int>>()`.
   if tokens.has("<") and tokens.any(token => token is ">" | ">>") { return unbounded }
 
-  if signs.any(sign => sign is ">" | ">=") {
-    links.reverse()
-    signs.reverse()
-  }
-
+  (links, signs) = rising_chain(tokens)
   var bounds = unbounded
   for at, link in links {
     if not @is_named_by(link) { continue }
     for other_at, other in links {
       between = signs[min(at, other_at)..max(at, other_at)]
-      is_open = between.any(sign => sign is "<" | ">")
+      is_open = between.any(sign => sign == "<")
       is_equal = between.all(sign => sign == "==")
       if other_at < at or is_equal { bounds = bounds.overlap(@at_least(other, is_open)) }
       if other_at > at or is_equal { bounds = bounds.overlap(@at_most(other, is_open)) }
@@ -177,6 +211,20 @@ fn Subject.bounds_of_chain(self, tokens: [Str]) -> Bounds {
   }
 
   bounds
+}
+
+// Returns a chain's links from the lowest to the highest, and the signs between them in that order.
+fn rising_chain(tokens: [Str]) -> (List<[Str]>, List<Str>) {
+  (links, signs) = (tokens.split_where(is_comparison), tokens.filter(is_comparison))
+  if signs.all(sign => sign is "<" | "<=" | "==") { return (links, signs) }
+  (
+    links.reversed(),
+    signs.reversed().map(sign => match sign {
+      ">" => "<"
+      ">=" => "<="
+      else => sign
+    }),
+  )
 }
 
 fn is_comparison(token: Str) -> Bool { token is "<" | "<=" | "==" | ">=" | ">" }

@@ -70,7 +70,7 @@ every MaybePrinted + wrapper of Profiled is Profiled {
   fn describe(edit layout: Layout, path: Str, conditions: [Condition]) {
     if Self.printing() is some(printing) { return layout.add(path, printing.kind()) }
 
-    own = conditions_in(Self.facts.rules)
+    own = conditions_in(Self.facts.rules, Self.facts.limits)
 
     // Only a refined type has rules. A distinct type with a `where` refines one that has none.
     on_inner = if Self.facts.rules.is_empty() {
@@ -146,7 +146,7 @@ every record of Profiled is Profiled {
   fn describe(edit layout: Layout, path: Str, conditions: [Condition]) {
     if Self.facts.nests { fail endless_paths(Self.facts.name) }
 
-    on_record = conditions_in(Self.facts.rules) + conditions
+    on_record = conditions_in(Self.facts.rules, Self.facts.limits) + conditions
     on_parts = by_next_step(on_record)
     layout.add_parent(path, :record, unbounded, (edit inner) => {
       for part<F> in Self {
