@@ -124,7 +124,7 @@ fn main() {
 path  count  missing  distinct  least  median  p99  greatest  rank error
 age       4        4         3  25     30      41   41                 0
 ```
-Give the value as `commonest()` lists it, such as `:text("N/A")`, or `:decimal(-100, 2)` for -1.00. A Char, a date or a big number is a `:text`, and an F32 is widened, as in `:float(F32(-999.9))`. It has to match exactly, though 0.0 and -0.0 are one value. If the field hasn't had it, none moves. You can go on adding and merging, but the mark isn't remembered, so a placeholder that arrives later is present until you mark it again.
+Give the value as `commonest()` lists it, such as `:text("N/A")`, or `:decimal(-100, 2)` for -1.00. A Char, a date or a big number is a `:text`, and an F32 is widened, as in `:float(F32(-999.9))`. A Timestamp has all nine decimal places. It has to match exactly, though a float's 0.0 and -0.0 are one value. If the field hasn't had it, none moves. You can go on adding and merging, but the mark isn't remembered, so a placeholder that arrives later is present until you mark it again.
 
 A request that can't be carried out fails with a `Refusal`, and changes nothing.
 
@@ -133,10 +133,10 @@ A request that can't be carried out fails with a `Refusal`, and changes nothing.
 | `:no_such_path` | `get` doesn't find the path. |
 | `:nested_record`, `:collection_size`, `:variant_case` | The path is a nested record's, a collection's or a variant's own. The values inside them can be marked. |
 | `:different_kind`, `:different_places` | The value is of another kind than the field's, or has other decimal places. |
-| `:not_counted_in_full` | The field isn't counted in full, so it no longer knows how often a value occurred. Mark each batch before it's merged, if the batches are counted in full, or profile with a larger common capacity. A value that it can't have had, such as NaN or one beyond its extremes, isn't refused, and none moves. |
+| `:not_counted_in_full` | The field isn't counted in full, so it no longer knows how often a value occurred. Mark each batch before it's merged, if the batches are counted in full, or profile with a larger common capacity. A value beyond its extremes isn't refused, and none moves. Nor is a float's NaN, or a text that isn't one Char under a Char's path. |
 
 ## Options and keys
-`Profile.new` and `profiles.of` also take `Options { precision, quantile_capacity, common_capacity }`. The default precision of 14 gives 16,384 registers and a standard error of 0.8%. The default quantile capacity of 2,048 gives a rank error under 0.3% at four million values, and doubling it about halves that. The default common capacity of 1,000 lists up to that many values, with a count error under 0.1% of the field's count.
+`Profile.new` and `profiles.of` also take `Options { precision, quantile_capacity, common_capacity }`. The default precision of 14 gives 16,384 registers and a standard error of 0.8%. The default quantile capacity of 2,048 gives a rank error under 0.3% at four million values, and doubling it about halves that. With a tiny one, such as 8, the rank error can be more than the count. The default common capacity of 1,000 lists up to that many values, with a count error under 0.1% of the field's count. A field that's counted in full sorts its values for each quantile or mark, which takes seconds if it has millions.
 
 Values are hashed with SipHash, so keep the key from whoever sends the feed. Keep the estimates from them too, or change the key, since enough estimates show which values collide. `merge` fails with a `Mismatch` unless both profiles have the same key and options.
 
