@@ -41,7 +41,7 @@ In all of these rules, an occurrence that I've marked counts as one that was mis
 - A type's own method says nothing about how many items it holds, whatever it's called. So a distinct list's sizes are limited by `packet.value.size`, and never by `packet.size()` or `packet.is_empty()`.
 - A range runs from the lowest value that's declared to the highest, so `it is 1 | 2 | 4` has 4 bits. A test such as `it != 3` doesn't narrow it, and a variant or a Bool has a bit for each of its cases, whatever its `where` says.
 - A date, a UUID, an address, a big number and a file name are each one value, and are profiled as their text. So is a type that's read from text if it's a distinct list or array, has a private field, or has a stand-in too. A Timestamp's text always has nine decimal places, and a NanoDuration or a FileTime is its count of nanoseconds.
-- Being read from text changes no other type. A year and month, an endpoint or a record with public fields keeps its paths, even if it says `is_number`, and a distinct number keeps its order and range. But a distinct or refined text or list that says `is_number` is profiled as the number that it prints.
+- Being read from text changes no other type. A year and month, an endpoint, a variant or a record with public fields keeps its paths and its order, even if it says `is_number`, and a distinct number keeps its order and range. But a distinct or refined text or list that says `is_number` is profiled as the number that it prints.
 - A type that hides its fields behind a stand-in is profiled as that stand-in, whose parts keep their paths, so an `idmap.Id` has `id.0` and `id.1`. But a BitSet is a set of its numbers.
 - A Path, or another safe string that prints, is profiled as what it prints.
 - An estimate is never more than the field's count.
