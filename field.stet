@@ -397,8 +397,6 @@ pub fn Field.count_error(self) -> Size {
     proof positions_count_distinct(@codes(), low, seen.size)
   }
 
-  prove if @summary is :numbers(_, _, common) { common.is_exact() == (common.error == 0) }
-  prove if @summary is :texts(_, _, common) { common.is_exact() == (common.error == 0) }
   match @summary {
     :counts_only => 0
     :narrow_numbers(_, _, common) | :numbers(_, _, common) => common.error

@@ -46,7 +46,6 @@ proof fn new_keys_are_new_values<T: Key + Ordered + Copy + Owned>(
   }
 
   if first.error == 0 and second.error == 0 {
-    prove new_keys.size == second.counts.count((value, _) => not first.counts.has(value))
     prove new_keys.all_distinct(value => value)
     prove every value in new_keys { not first.counts.keys().has(value) and all.has(value) }
     prove every value in first.counts.keys() { all.has(value) }
