@@ -54,6 +54,7 @@ data Sizes {
   longer: Boxed,
   branched: Boxed,
   shared: Boxed,
+  inner: Boxed,
 }
   where below.size < top,
     1 <= between.size <= top,
@@ -64,7 +65,8 @@ data Sizes {
     either.size <= top or below.size < 9,
     top == 4 <= longer.size,
     if branched.size <= top { true } else { true },
-    top <= shared.size <= longer.size
+    top <= shared.size <= longer.size,
+    inner.size <= (if inner.size < top { 5 } else { 10 })
 
 fn boxed(size: Size) -> Boxed { Box.of(List.filled(size, u8(0))) }
 
@@ -80,10 +82,12 @@ test "a constant limits a boxed list's size just where the condition needs it to
     longer: boxed(9),
     branched: boxed(9),
     shared: boxed(9),
+    inner: boxed(9),
   }
 
   lists = profiles.of([sizes], key).fields().filter(field => field.kind is :collection)
-  expect lists.map(field => field.bitmap_size()) == [4, 4, 2, 1, 9, none, none, none, none, none]
+  expect lists.map(field => field.bitmap_size())
+    == [4, 4, 2, 1, 9, none, none, none, none, none, none]
 }
 
 type Usd = Decimal(2)
