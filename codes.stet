@@ -21,11 +21,11 @@ pub fn code_of_literal(tokens: [Str], scale: Scale) -> i128? {
 // Works out arithmetic on whole numbers and durations, which count microseconds. The compiler only
 // does that for whole numbers. Returns none if a part of it is longer than a Duration can be.
 fn result_of(tokens: [Str]) -> i128? {
+  // allow(may-not-terminate): it only comes back here with less of the source.
   at = last_operator(tokens, ["+", "-"])
     else last_operator(tokens, ["*", "/", "%"])
     else return operand(tokens)
 
-  // allow(may-not-terminate): each call has less of the source than the one before.
   (left, right) = (try result_of(tokens[..at]), try result_of(tokens[at + 1..]))
   number = try match tokens[at] {
     "+" => left.checked_add(right)
