@@ -1,10 +1,6 @@
 import big
-import profiles { Field, Options, Profile, Profiled }
-import ./helpers { counts, field_at, key }
-
-fn field_of<T: Profiled>(values: [T], options: Options = Options {}) -> Field {
-  field_at(profiles.of(values, key, options), "")
-}
+import profiles { Field, Options, Profile }
+import ./helpers { counts, field_at, field_of, key }
 
 fn listed(field: Field) -> List<Text> {
   field.commonest().map(common => "{common.value} x{common.count}")

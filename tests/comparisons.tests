@@ -1,7 +1,7 @@
 // A range that's declared by comparisons, in a condition that says something else too.
 
-import profiles { Profile, Profiled }
-import ./helpers { field_at, key }
+import profiles
+import ./helpers { bits, field_at, key }
 
 const top = 5
 
@@ -24,8 +24,6 @@ data Mixed {
   either: Int where it == -1 or 2 == it,
   items: List<Int> where not it.is_empty() and it.size <= 4 and it.is_sorted(),
 }
-
-fn bits<R: Profiled>(path: Str) -> Int? { field_at(Profile<R>.new(key), path).bitmap_size() }
 
 fn mixed_bits(path: Str) -> Int? { bits<Mixed>(path) }
 

@@ -1,14 +1,12 @@
 // An attacker who knows a key can choose values that ruin an estimate under it, but under no other.
 
 import profiles { HashKey, Options, Profiled }
-import ./helpers { field_at, key }
-
-data Row<T> { value: T }
+import ./helpers { Row, field_at, field_of, key }
 
 fn estimate<T: Profiled + Copy>(values: [T], under: HashKey) -> Int {
   options = Options { precision: 6, common_capacity: 1 }
-  profile = profiles.of(values.map(value => Row { value }), under, options)
-  (field_at(profile, "value").distinct() else panic("it isn't a record")).count()
+  profile = profiles.of(values.map(x => Row { x }), under, options)
+  (field_at(profile, "x").distinct() else panic("it isn't a record")).count()
 }
 
 // Returns the values that share a register with the first, so that together they look like one.
@@ -40,14 +38,13 @@ test "values that are nearly the same are kept apart, and kept whole" {
   texts: List<Text> = [" a", "A", "a", "a ", long, "{long}b"]
   is_in_full = each(true, false)
   options = Options { common_capacity: if is_in_full { 6 } else { 1 } }
-  owned = field_at(profiles.of(texts, key, options), "")
-  borrowed = field_at(profiles.of(texts.map(text => text[..]), key, options), "")
+  owned = field_of(texts, options)
+  borrowed = field_of(texts.map(text => text[..]), options)
   for field in [owned, borrowed] {
     expect field.distinct() == if is_in_full { :exact(6) } else { :estimate(6) }
     expect field.quantile(0) == :text(" a") and field.quantile(1) == :text("{long}b")
   }
 
   numbers: List<i128> = [5, -5, 5 + (1 << 32), 5 + (1 << 64), 5 + (1 << 126)]
-  expect field_at(profiles.of(numbers, key, options), "").distinct()
-    == if is_in_full { :exact(5) } else { :estimate(5) }
+  expect field_of(numbers, options).distinct() == if is_in_full { :exact(5) } else { :estimate(5) }
 }

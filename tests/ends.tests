@@ -1,9 +1,7 @@
 // The ways to write the end of a range.
 
-import profiles { Profile, Profiled }
-import ./helpers { field_at, key }
-
-fn bits<R: Profiled>(path: Str = "") -> Int? { field_at(Profile<R>.new(key), path).bitmap_size() }
+import profiles
+import ./helpers { Usd, bits, field_at, field_of, key }
 
 type Cyrillic = Char where '\u{400}' <= it <= '\u{8ff}'
 type Separator = Char where it is '\t' | ',' | ';'
@@ -36,7 +34,7 @@ type Blank = u8 where '\t' <= it <= '\r' or it == '\x20'
 type Quote = Char where it is '\"'..='\''
 
 test "each value between two escapes has a bit" (blanks: List<Blank>, quotes: List<Quote>) {
-  (blank, quote) = (field_at(profiles.of(blanks, key), ""), field_at(profiles.of(quotes, key), ""))
+  (blank, quote) = (field_of(blanks), field_of(quotes))
   expect blank.bitmap_size() == 24 and blank.distinct() == :exact(Set.of(blanks).size)
   expect quote.bitmap_size() == 6 and quote.distinct() == :exact(Set.of(quotes).size)
 }
@@ -90,7 +88,6 @@ test "a constant limits a boxed list's size just where the condition needs it to
     == [4, 4, 2, 1, 9, none, none, none, none, none, none]
 }
 
-type Usd = Decimal(2)
 type Upto<n> = Int where 0 <= it <= n
 
 fn top_of() -> Int { 4 }

@@ -1,8 +1,6 @@
 import big
 import profiles { Options, Profile }
-import ./helpers { field_at, key }
-
-type Usd = Decimal(2)
+import ./helpers { Usd, field_at, field_of, key }
 
 fn amount(position: Int) -> Usd {
   match position {
@@ -34,7 +32,7 @@ test "one wild amount at each end shows, in whatever order the shards are merged
 
 test "a big number's extremes are in numeric order" (numbers: List<Int>) {
   bigs = numbers.map(number => big.Integer.from_int(number))
-  field = field_at(profiles.of(bigs, key, Options { quantile_capacity: 2 }), "")
+  field = field_of(bigs, Options { quantile_capacity: 2 })
   expect field.least() == numbers.min().map(number => profiles.Value.text("{number}"))
   expect field.greatest() == numbers.max().map(number => profiles.Value.text("{number}"))
 }

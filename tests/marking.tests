@@ -1,25 +1,12 @@
 import profiles { Options, Profile, Profiled, Refusal, Value }
-import ./helpers { counts, field_at, key }
-
-type Usd = Decimal(2)
-
-data Row<T> { x: T }
-
-fn profile_of<T: Profiled + Copy>(values: [T], options: Options = Options {}) -> Profile<Row<T>> {
-  profiles.of(values.map(x => Row { x }), key, options)
-}
+import ./helpers { Row, Usd, common_rows, counts, field_at, key, profile_rows }
 
 fn tables<R: Profiled>(profile: Profile<R>) -> (Text, Text) {
   (profile.table(), profile.common_table())
 }
 
-// Returns the second table's rows, with one space between cells.
-fn common_rows<R: Profiled>(profile: Profile<R>) -> List<Text> {
-  profile.common_table().lines()[1..].map(line => line.words().list().join(" "))
-}
-
 test "a number that stands for a missing age becomes missing" {
-  var profile = profile_of<Int?>([30, -999, 41, -999, none, 30, -999, 25])
+  var profile = profile_rows<Int?>([30, -999, 41, -999, none, 30, -999, 25])
   expect profile.mark_missing("x", :integer(-999)) == 3
 
   age = field_at(profile, "x")
@@ -49,7 +36,7 @@ test "a text has to match exactly, and is only marked under its own path" {
 type Month = Int where 0 <= it <= 12
 
 test "a value leaves a bitmap, and one that's outside its range never occurred" {
-  var profile = profile_of<Month>([0, 3, 0, 12, 3])
+  var profile = profile_rows<Month>([0, 3, 0, 12, 3])
   expect profile.mark_missing("x", :integer(0)) == 2
   for absent in [7, 99, -1, i128.min_value(), i128.max_value()] {
     expect profile.mark_missing("x", :integer(absent)) == 0
@@ -61,7 +48,7 @@ test "a value leaves a bitmap, and one that's outside its range never occurred" 
 }
 
 test "marking a list's items leaves its sizes alone" {
-  var profile = profile_of<List<Usd>>([[1.50, -1.00], [], [-1.00]])
+  var profile = profile_rows<List<Usd>>([[1.50, -1.00], [], [-1.00]])
   expect profile.mark_missing("x[]", :decimal(-100, 2)) == 2
   expect counts(profile, "x[]") == (1, 2)
   expect profile.mark_missing("x[]", :decimal(150, 2)) == 1
@@ -73,7 +60,7 @@ test "marking a list's items leaves its sizes alone" {
 }
 
 test "shards can be marked before or after they're merged, and the mark isn't remembered" {
-  var first = profile_of([5, -1, 7]), second = profile_of([-1, -1, 9])
+  var first = profile_rows([5, -1, 7]), second = profile_rows([-1, -1, 9])
   var merged = copy first
   merged.merge(second)
   expect merged.mark_missing("x", :integer(-1)) == 3
@@ -88,7 +75,7 @@ test "shards can be marked before or after they're merged, and the mark isn't re
 }
 
 test "the two zeros are marked as one, and NaN is missing already" {
-  var profile = profile_of([0.0, -0.0, F64.nan(), 2.5])
+  var profile = profile_rows([0.0, -0.0, F64.nan(), 2.5])
   expect profile.mark_missing("x", :float(each(-0.0, 0.0))) == 2
   expect profile.mark_missing("x", :float(F64.nan())) == 0
   expect counts(profile, "x") == (1, 3)
@@ -131,7 +118,7 @@ test "a request that can't be carried out is refused, and changes nothing" {
 }
 
 test "a field that isn't counted in full is refused, unless the value is beyond its extremes" {
-  before = profile_of([-999, -999, -999, 10, 30], Options { common_capacity: 2 })
+  before = profile_rows([-999, -999, -999, 10, 30], Options { common_capacity: 2 })
   var profile = copy before
   for number in [-999, 10, 20, 30] {
     expect profile.mark_missing("x", :integer(number)) fails :not_counted_in_full
@@ -143,7 +130,7 @@ test "a field that isn't counted in full is refused, unless the value is beyond 
 
 test "a field can be marked up to the common capacity, and no further" {
   texts = List.filled_by(1000, at => if at == 0 { "N/A" } else { "country {at}" })
-  var full = profile_of(texts), over = profile_of(texts + ["US"])
+  var full = profile_rows(texts), over = profile_rows(texts + ["US"])
   expect full.mark_missing("x", :text("N/A")) == 1
   expect over.mark_missing("x", :text("N/A")) fails :not_counted_in_full
 
@@ -154,9 +141,9 @@ test "a field can be marked up to the common capacity, and no further" {
 
 test "a placeholder doesn't come back when its field outgrows the common capacity" {
   ages = List.filled_by(6000, at => if at % 2 == 0 { -999 } else { at % 100 })
-  var profile = profile_of(ages)
+  var profile = profile_rows(ages)
   expect profile.mark_missing("x", :integer(-999)) == 3000
-  profile.merge(profile_of(List.filled_by(1000, at => 100 + at)))
+  profile.merge(profile_rows(List.filled_by(1000, at => 100 + at)))
 
   age = field_at(profile, "x")
   expect age.least() == :integer(1) and age.greatest() == :integer(1099)

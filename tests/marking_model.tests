@@ -4,9 +4,7 @@ import big
 import profiles { Field, Fraction, Options, Profile, Profiled, Value }
 import system { FileTime }
 import time { Date, NanoDuration, Timestamp }
-import ./helpers { counts, field_at, key }
-
-type Usd = Decimal(2)
+import ./helpers { Usd, counts, field_at, field_of, key }
 
 fn answers(field: Field) -> (Int, Int, profiles.DistinctCount?, Value?, Value?) {
   (field.count, field.missing, field.distinct(), field.least(), field.greatest())
@@ -16,7 +14,7 @@ fn answers(field: Field) -> (Int, Int, profiles.DistinctCount?, Value?, Value?) 
 // profile that leaving it out would have.
 fn marks_first<T: Profiled + Equal + Copy>(first: T, others: [T]) -> Bool {
   // A NaN is missing, and so isn't listed.
-  listed = field_at(profiles.of([first], key), "").least() else return true
+  listed = field_of([first]).least() else return true
 
   values = others.list() + [first, first]
   var profile = profiles.of(values, key)

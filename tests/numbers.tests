@@ -1,7 +1,5 @@
-import profiles { Options, Profile }
-import ./helpers { counts, field_at, key }
-
-type Usd = Decimal(2)
+import profiles { Options }
+import ./helpers { Usd, bits, counts, field_at, key }
 
 data Measured { wide: F64, narrow: F32, price: Usd, took: Duration, at: Moment }
 
@@ -70,9 +68,9 @@ data Ranged {
   share: F64 where 0 <= it <= 1,
 }
 
-fn bits(path: Str) -> Int? { field_at(Profile<Ranged>.new(key), path).bitmap_size() }
+fn ranged_bits(path: Str) -> Int? { bits<Ranged>(path) }
 
-test bits {
+test ranged_bits {
   "percent"   => 1001
   "open"      => 1149
   "hex"       => 126

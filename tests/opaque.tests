@@ -7,12 +7,10 @@ import system { FileTime }
 import time { Date, NanoDuration, TimeOfDay, Timestamp, YearMonth }
 import u128 { U128 }
 import uuid { Uuid }
-import ./helpers { counts, field_at, key, paths }
-
-data Row<T> { value: T }
+import ./helpers { Row, counts, field_at, field_of, key, paths, profile_rows }
 
 fn median<T: Profiled + Copy>(values: [T]) -> Value? {
-  field_at(profiles.of(values.map(value => Row { value }), key), "value").quantile(0.5)
+  field_at(profile_rows(values), "x").quantile(0.5)
 }
 
 data Standard { day: Date, id: Uuid, month: YearMonth, stock: SortedMap<Text, Int> }
@@ -82,7 +80,7 @@ test "a number that prints with an exponent sorts as a number" {
 // Says whether a profile of just these two has them in the order that `is_less` gives.
 fn is_in_order<T: Profiled + Copy>(a: T, b: T, is_less: Bool) -> Bool {
   (low, high) = if is_less { (a, b) } else { (b, a) }
-  field = field_at(profiles.of([a, b], key), "")
+  field = field_of([a, b])
   field.quantile(0) == median([low]) and field.quantile(1) == median([high])
 }
 
@@ -134,8 +132,7 @@ Stock is StandIn {
 
 test "a type that hides its fields goes by its stand-in" {
   stock = Stock { names: ["tea"], counts: [4] }
-  expect field_at(profiles.of([Row { value: stock }], key), "value[value]").quantile(1)
-    == :integer(4)
+  expect field_at(profile_rows([stock]), "x[value]").quantile(1) == :integer(4)
 }
 
 type Hall { seats: List<Text> }
@@ -143,8 +140,8 @@ type Seat = index of Hall.seats
 data Linked { seat: Seat, inner: read Row<Int> }
 
 test "an index is a number, and a borrow is what it refers to" {
-  row = Row { value: 7 }
+  row = Row { x: 7 }
   profile = profiles.of([Linked { seat: Seat(3), inner: row }], key)
   expect field_at(profile, "seat").quantile(1) == :integer(3)
-  expect field_at(profile, "inner.value").quantile(1) == :integer(7)
+  expect field_at(profile, "inner.x").quantile(1) == :integer(7)
 }

@@ -4,7 +4,7 @@ import bitset { BitSet }
 import profiles { Profiled }
 import sorted { SortedSet }
 import type_parts { Optional }
-import ./helpers { counts, field_at, key }
+import ./helpers { counts, field_at, field_of, key }
 
 type Packet = distinct List<Text>
 
@@ -82,7 +82,7 @@ fn is_unlimited<T: Profiled + Copy + Owned>(items: T) -> Bool {
   }
 
   profile = profiles.of([ways], key)
-  plain = field_at(profiles.of([items], key), "")
+  plain = field_of([items])
   ["compared", "matched", "tested", "refined", "boxed", "optional", "nested.0", "twice"].all(
     path => {
       field = field_at(profile, path)

@@ -1,10 +1,9 @@
 // A range that's declared by a pattern, as in `it is 1..=12`.
 
-import profiles { HashKey, Profile }
-import ./helpers { field_at, key }
+import profiles { HashKey }
+import ./helpers { Usd, bits, field_at, key }
 
 type Percent = Int where it is 0..=100
-type Usd = Decimal(2)
 
 data Patterned {
   percent: Percent,
@@ -29,9 +28,9 @@ data Patterned {
     hour is none or hour is some(0..24),
     or_other is 1..=3 or month is 1
 
-fn bits(path: Str) -> Int? { field_at(Profile<Patterned>.new(key), path).bitmap_size() }
+fn patterned_bits(path: Str) -> Int? { bits<Patterned>(path) }
 
-test bits {
+test patterned_bits {
   "percent"   => 101
   "month"     => 12
   "open"      => 10

@@ -1,7 +1,7 @@
 // A user's type that says it's a number, and is profiled as what it prints.
 
 import profiles
-import ./helpers { field_at, key }
+import ./helpers { field_at, field_of, key }
 
 type Visits { n: Int }
 
@@ -13,7 +13,7 @@ Visits is Shown, FromText {
 }
 
 test "commas don't affect a number's order" {
-  field = field_at(profiles.of(List.filled_by(900, at => Visits { n: 100 * (at + 1) }), key), "")
+  field = field_of(List.filled_by(900, at => Visits { n: 100 * (at + 1) }))
   expect field.distinct() == :exact(900) and field.rank_error() == 0
   expect field.least() == :text("100") and field.greatest() == :text("90,000")
   expect field.quantile(0.5) == :text("45,000") and field.quantile(0.99) == :text("89,100")
@@ -45,7 +45,7 @@ Written is Shown, FromText {
 
 // Says whether the first is the least and the second the greatest, in a profile of just these two.
 fn sorts_before(first: Str, second: Str) -> Bool {
-  field = field_at(profiles.of([Written { words: second }, Written { words: first }], key), "")
+  field = field_of([Written { words: second }, Written { words: first }])
   field.least() == :text(first) and field.greatest() == :text(second)
 }
 

@@ -1,6 +1,6 @@
 import profiles { Options, Profile, Profiled, Value }
 import sorted { SortedMap, SortedSet }
-import ./helpers { field_at, key }
+import ./helpers { bits, field_at, field_of, key }
 
 const floors = 40
 
@@ -25,10 +25,6 @@ data Declared {
   plain: Int,
   short_text: Text where it.size <= 2,
 } where 10 <= by_record <= 19, by_both > 10
-
-fn bits<R: Profiled>(path: Str, options: Options = Options {}) -> Int? {
-  field_at(Profile<R>.new(key, options), path).bitmap_size()
-}
 
 fn declared_bits(path: Str) -> Int? { bits<Declared>(path) }
 
@@ -85,7 +81,7 @@ test "an integer type's whole range has bits, if the precision has room for it" 
 
 // Says whether a type that has just these two values gets two bits, and gives both back.
 fn has_two_bits<R: Profiled>(values: [R], low: i128) -> Bool {
-  field = field_at(profiles.of(values, key), "")
+  field = field_of(values)
   field.bitmap_size() == 2
     and field.distinct() == :exact(2)
     and field.quantile(0) == :integer(low)
@@ -199,7 +195,7 @@ test "a Char, a sorted map's size and an optional record's field may have a rang
 
 // Says whether the values' own path has this many bits, and counts `items` exactly.
 fn is_exact<R: Profiled, T: Key + Copy>(values: [R], bits: Int, items: [T]) -> Bool {
-  field = field_at(profiles.of(values, key), "")
+  field = field_of(values)
   field.bitmap_size() == bits and field.distinct() == :exact(Set.of(items).size)
 }
 
@@ -216,7 +212,7 @@ test "each range of Chars is counted exactly, and sorts as text does" (
   expect is_exact(greek, 25, greek) and is_exact(controls, 32, controls)
   expect is_exact(grades, 6, grades)
 
-  field = field_at(profiles.of(others, key), "")
+  field = field_of(others)
   texts = others.map(c => "{c}")
   expect field.bitmap_size() is none
   expect field.quantile(0) == texts.min().map(text => Value.text(text))

@@ -2,17 +2,16 @@
 
 import addr { Endpoint }
 import codec
-import profiles { Profiled }
 import system { FileName }
 import time { YearMonth }
-import ./helpers { Seat, field_at, key, paths }
-
-data Row<T> { x: T }
+import ./helpers {
+  Flat, Row, Seat, field_at, field_of, has_profile_of, is_its_text, paths, profile_rows,
+}
 
 fn file_name(text: Str) -> FileName { FileName.of(text) else panic("it's a single name") }
 
 test "a file name is one value" {
-  var profile = profiles.of(["a.csv", "b.csv", "N-A"].map(name => Row { x: file_name(name) }), key)
+  var profile = profile_rows(["a.csv", "b.csv", "N-A"].map(file_name))
   expect paths<Row<FileName>>() == ["x"]
   expect field_at(profile, "x").distinct() == :exact(3)
   expect field_at(profile, "x").least() == :text("N-A")
@@ -33,7 +32,7 @@ Id is Shown, FromText {
 
 test "an id of four bytes is one value" {
   ids = [Id([1, 2, 3, 4]), Id([0; 4]), Id([0; 4])]
-  var profile = profiles.of(ids.map(id => Row { x: id }), key)
+  var profile = profile_rows(ids)
   expect paths<Row<Id>>() == ["x"]
   expect field_at(profile, "x").distinct() == :exact(2)
   expect field_at(profile, "x").greatest() == :text("01020304")
@@ -48,19 +47,8 @@ Month is Shown, FromText {
 }
 
 test "a distinct number keeps its order and its range" {
-  month = field_at(profiles.of<Month>([9, 10, 12], key), "")
+  month = field_of<Month>([9, 10, 12])
   expect month.bitmap_size() == 12 and month.least() == :integer(9)
-}
-
-fn has_profile_of<T: Profiled, U: Profiled>(values: [T], others: [U]) -> Bool {
-  (profile, expected) = (profiles.of(values, key), profiles.of(others, key))
-  profile.table() == expected.table()
-    and profile.fields().map(field => (field.bitmap_size(), field.commonest()))
-      == expected.fields().map(field => (field.bitmap_size(), field.commonest()))
-}
-
-fn is_its_text<T: Profiled + Shown>(values: [T]) -> Bool {
-  has_profile_of(values, values.map(value => "{value}"))
 }
 
 // Only its text matters here, so it's never read.
@@ -71,7 +59,6 @@ Tagged<T> is Shown, FromText {
   fn read(_: Str) -> Tagged<T>? { none }
 }
 
-type Flat<T> = distinct T
 type Short = List<Int> where it.size <= 3
 type Known = Id where it.value[0] > 0
 

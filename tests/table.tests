@@ -1,7 +1,7 @@
 import big
 import profiles { Options, Profiled }
 import time { Date }
-import ./helpers { field_at, key }
+import ./helpers { field_at, field_of, key }
 
 data Sensor { name: Text, fault: Int? }
 data Reading { sensor: Sensor, is_on: Bool, volts: List<F64> }
@@ -65,7 +65,7 @@ fn cell(lines: [Str], heading: Str, next: Str) -> Text {
 test "an empty text shows, and a long one is cut only in the table" {
   texts: List<Text> = ["US", "US ", "", "US", "z".repeat(50)]
   expect shown_extremes(texts) == (`""`, "\"{"z".repeat(40)}\"…")
-  expect field_at(profiles.of(texts, key), "").greatest() == :text("z".repeat(50))
+  expect field_of(texts).greatest() == :text("z".repeat(50))
 }
 
 test "a text is cut after 40 characters, however many bytes they take" {

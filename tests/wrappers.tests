@@ -1,7 +1,7 @@
 // A range that's declared for what's inside a Box, a Frozen or a distinct type.
 
 import profiles { Profile }
-import ./helpers { field_at, key }
+import ./helpers { Flat, field_at, key }
 
 data Reading { level: Int }
 data Sensor { value: Reading, level: Int }
@@ -15,7 +15,6 @@ test "a distinct type's `.value` isn't taken for a field that's named value" {
   expect field_at(profile, "sensor.level").bitmap_size() == 5
 }
 
-type Flat<T> = distinct T
 type Calm = Sensor where 0 <= it.value.level <= 6
 
 // Each way to reach a part has a range of its own size, so one that strays to another part shows.
