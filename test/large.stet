@@ -2,14 +2,13 @@
 // known in advance.
 
 import parallel
-import profiles { Field, Fraction, HashKey, Profile }
+import profiles { Field, Fraction, Profile }
+import ./checks { Wrong, check, key }
 
 const count = 4_000_000
 const shard_count = 8
 
 data Event { id: Int, user: Text, month: Int where 1 <= it <= 12, score: F64? }
-
-data Wrong { what: Text }
 
 // The ids are the numbers below `count`, shuffled, since the multiplier shares no factor with it.
 fn event(number: Int) -> Event {
@@ -18,15 +17,11 @@ fn event(number: Int) -> Event {
   Event { id, user: "user {(id / 4).zero_pad(7)}", month: id % 11 + 1, score }
 }
 
-fn profile_shard(shard: Int, key: HashKey) -> Profile<Event> {
+fn profile_shard(shard: Int) -> Profile<Event> {
   var profile = Profile<Event>.new(key)
   size = count / shard_count
   for number in shard * size..(shard + 1) * size { profile.add(event(number)) }
   profile
-}
-
-fn check(is_right: Bool, what: Str) {
-  if not is_right { fail Wrong { what } }
 }
 
 // Allows three standard errors.
@@ -35,7 +30,7 @@ fn has_about(field: Field, distinct: Int) -> Bool {
 }
 
 // Each batch is counted in full, with values that repeat, and so has no quantile sketch of its own.
-fn check_small_batches(key: HashKey, repeats: Int) {
+fn check_small_batches(repeats: Int) {
   var merged = Profile<Int>.new(key)
   for batch in List.filled_by(count, at => at / repeats).chunks(1000 * repeats) {
     merged.merge(profiles.of(batch, key))
@@ -48,10 +43,9 @@ fn check_small_batches(key: HashKey, repeats: Int) {
 }
 
 fn main() {
-  key = HashKey.from_bytes([1; 16])
   start = Clock.monotonic()
   var day = Profile<Event>.new(key)
-  for profile in parallel.filled_by(shard_count, shard => profile_shard(shard, key)) {
+  for profile in parallel.filled_by(shard_count, shard => profile_shard(shard)) {
     day.merge(profile)
   }
 
@@ -77,5 +71,5 @@ fn main() {
     check((answer + 1 - count / 100 * percent).abs() <= id.rank_error(), "percentile {percent}")
   }
 
-  for repeats in [1, 7, 255] { check_small_batches(key, repeats) }
+  for repeats in [1, 7, 255] { check_small_batches(repeats) }
 }

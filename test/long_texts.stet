@@ -1,18 +1,12 @@
 // Checks that a field of a few long texts takes little memory, however often they repeat.
 
-import profiles { Field, HashKey, Profile }
+import profiles { Field, Profile }
 import unix
+import ./checks { Wrong, check, key }
 
-const key = HashKey.from_bytes([1; 16])
 const max_peak = 50_000_000
 
 data Doc { body: Text }
-
-data Wrong { what: Text }
-
-fn check(is_right: Bool, what: Str) {
-  if not is_right { fail Wrong { what } }
-}
 
 // Prints the first table, and returns the field if the program's memory has stayed small so far.
 fn checked_body(profile: Profile<Doc>) -> Field {

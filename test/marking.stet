@@ -2,17 +2,15 @@
 // same feed without them.
 
 import parallel
-import profiles { HashKey, Profile }
+import profiles { Profile }
+import ./checks { Wrong, check, key }
 
 const shard_count = 8
 const shard_size = 500_000
 const count = shard_count * shard_size
-const key = HashKey.from_bytes([1; 16])
 
 // With its placeholder, the country has as many different values as can be counted in full.
 data Person { id: Int, country: Text?, age: Int? }
-
-data Wrong { what: Text }
 
 fn person(id: Int, has_placeholders: Bool) -> Person {
   var person = Person { id, country: "country {id % 999}", age: id % 97 }
@@ -40,10 +38,6 @@ fn profile_feed(has_placeholders: Bool) -> Profile<Person> {
   var feed = Profile<Person>.new(key)
   for shard in shards { feed.merge(shard) }
   feed
-}
-
-fn check(is_right: Bool, what: Str) {
-  if not is_right { fail Wrong { what } }
 }
 
 fn main() {

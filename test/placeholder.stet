@@ -2,14 +2,12 @@
 // whether they're profiled together or in shards.
 
 import parallel
-import profiles { HashKey, Profile }
+import profiles { Profile }
+import ./checks { Wrong, check, key }
 
 const count = 1_000_000
-const key = HashKey.from_bytes([1; 16])
 
 data Address { country: Text }
-
-data Wrong { what: Text }
 
 fn profile_range(start: Int, end: Int) -> Profile<Address> {
   var profile = Profile<Address>.new(key)
@@ -18,10 +16,6 @@ fn profile_range(start: Int, end: Int) -> Profile<Address> {
   }
 
   profile
-}
-
-fn check(is_right: Bool, what: Str) {
-  if not is_right { fail Wrong { what } }
 }
 
 fn main() {
