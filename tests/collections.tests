@@ -1,5 +1,5 @@
 import bitset { BitSet }
-import profiles { Profile, Profiled }
+import profiles { Profiled }
 import sorted { SortedMap, SortedSet }
 import ./helpers { counts, field_at, key, paths }
 
@@ -75,32 +75,6 @@ test "every kind of collection is gone through" {
   expect field_at(profile, "queue[]").quantile(1) == :integer(9)
   expect field_at(profile, "stock[key].1").quantile(1) == :integer(4)
   expect counts(profile, "stock[value]") == (1, 1)
-}
-
-data Digits { digits: List<Int> where 1 <= it.size <= 3 }
-
-test "a range of sizes is for the collection, and not for its items" {
-  profile = profiles.of([Digits { digits: [100, -100] }], key)
-  expect field_at(profile, "digits").bitmap_size() == 3
-  expect field_at(profile, "digits[]").bitmap_size() is none
-
-  others = Profile<Others>.new(key)
-  expect field_at(others, "tags").bitmap_size() == 6
-  expect field_at(others, "corner").bitmap_size() == 1
-}
-
-data Bounded {
-  list: List<u8> where 1 <= it.size <= 9,
-  slice: [u8],
-  queue: Deque<u8> where 1 <= it.size <= 7,
-  set: Set<u8> where 1 <= it.size <= 6,
-  map: Map<u8, u8> where 1 <= it.size <= 5,
-} where 1 <= slice.size <= 8
-
-test "each kind of collection has its declared range of sizes" {
-  profile = Profile<Bounded>.new(key)
-  expect ["list", "slice", "queue", "set", "map"].map(path => field_at(profile, path).bitmap_size())
-    == [9, 8, 7, 6, 5]
 }
 
 // Says whether this one collection's profile has its size, and just these items at the path.

@@ -8,6 +8,19 @@ pub type Usd = Decimal(2)
 pub type Flat<T> = distinct T
 pub data Row<T> { x: T }
 
+pub data Integers {
+  a: i8,
+  b: i16,
+  c: i32,
+  d: Int,
+  e: i128,
+  f: u8,
+  g: u16,
+  h: u32,
+  i: u64,
+  flag: Bool,
+}
+
 // Its line is private to this module, so no other can rely on it.
 pub type Seat = distinct Int
 
@@ -44,6 +57,12 @@ pub fn counts<R: Profiled>(profile: Profile<R>, path: Str) -> (Int, Int) {
 // Returns the size of a path's bitmap, or none if it has no bitmap.
 pub fn bits<R: Profiled>(path: Str = "", options: Options = Options {}) -> Int? {
   field_at(Profile<R>.new(key, options), path).bitmap_size()
+}
+
+// Says whether the values' own path has this many bits, and counts `items` exactly.
+pub fn is_exact<R: Profiled, T: Key + Copy>(values: [R], size: Int, items: [T]) -> Bool {
+  field = field_of(values)
+  field.bitmap_size() == size and field.distinct() == :exact(Set.of(items).size)
 }
 
 // Returns the second table's rows, with one space between cells.

@@ -1,7 +1,72 @@
-// A range that's declared for what's inside a Box, a Frozen or a distinct type.
+// Which part a range goes to, when it's declared further out: on a record, an optional, a Box, a
+// Frozen or a distinct type.
 
 import profiles { Profile }
-import ./helpers { Flat, field_at, key }
+import sorted { SortedMap }
+import ../helpers { Flat, bits, field_at, key }
+
+data Person { age: Int, size: Int, pets: List<Text> }
+type Adult = Person where 18 <= it.age <= 120
+
+data Outer {
+  adult: Adult?,
+  anyone: Person,
+  small: Box<Person>,
+  point: (Int, Int) where it.1 is 0..10,
+  crowd: List<Person> where it.size <= 2,
+} where 1 <= small.size <= 3 and small.pets.size < 2
+
+fn outer_bits(path: Str) -> Int? { bits<Outer>(path) }
+
+// A type may declare the range of a field that's deeper inside it.
+test outer_bits {
+  "adult.age"    => 103
+  "adult.size"   => none
+  "anyone.age"   => none
+  "anyone.size"  => none
+  "small.size"   => 3
+  "small.pets"   => 2
+  "point.0"      => none
+  "point.1"      => 10
+  "crowd"        => 3
+  "crowd[].size" => none
+}
+
+data Neighbors { day: Int, days: Int, day_part: Int, tags: List<Int>, notes: List<Int> }
+  where 1 <= days <= 7, day_part is 0..4, not tags.is_empty() and notes.size <= 3
+
+test "a condition on one field doesn't limit another, even one with a similar name" {
+  expect ["day", "days", "day_part", "tags", "notes"].map(path => bits<Neighbors>(path))
+    == [none, 7, 4, none, 4]
+}
+
+data Lent { person: read Person } where person.age is 0..150
+
+expect bits<Lent>("person.age") == 150
+
+data Pupil {
+  grade: Char where 'A' <= it <= 'F',
+  marks: SortedMap<Text, Int> where it.size <= 3,
+  tutor: Person?,
+} where tutor?.age is none | 18..=70
+
+test "a Char, a sorted map's size and an optional record's field may have a range" {
+  expect ["grade", "marks", "tutor.age"].map(path => bits<Pupil>(path)) == [6, 4, 53]
+}
+
+data Tutored { pupil: (Person?, Int)? }
+  where pupil?.0?.age is none | 1..=3, pupil?.0?.pets.size is none | ..=1
+
+test "a range is followed through any number of optionals" (rows: List<Tutored>) {
+  profile = profiles.of(rows, key)
+  people = rows.filter_map(row => row.pupil?.0)
+  expect field_at(profile, "pupil.0.age").bitmap_size() == 3
+  expect field_at(profile, "pupil.0.pets").bitmap_size() == 2
+  expect field_at(profile, "pupil.0.age").distinct()
+    == :exact(Set.of(people.map(person => person.age)).size)
+  expect field_at(profile, "pupil.0.pets").distinct()
+    == :exact(Set.of(people.map(person => person.pets.size)).size)
+}
 
 data Reading { level: Int }
 data Sensor { value: Reading, level: Int }

@@ -1,7 +1,7 @@
-// The ways to write the end of a range.
+// The ways to write the end of a range, and the ends that can't be known.
 
 import profiles
-import ./helpers { Usd, bits, field_at, field_of, key }
+import ../helpers { Usd, bits, field_at, field_of, key }
 
 type Cyrillic = Char where '\u{400}' <= it <= '\u{8ff}'
 type Separator = Char where it is '\t' | ',' | ';'

@@ -1,7 +1,7 @@
 // A range that's declared by a pattern, as in `it is 1..=12`.
 
 import profiles { HashKey }
-import ./helpers { Usd, bits, field_at, key }
+import ../helpers { Usd, bits, field_at, key }
 
 type Percent = Int where it is 0..=100
 

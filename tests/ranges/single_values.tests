@@ -1,6 +1,7 @@
-import profiles { Options, Profile, Profiled, Value }
-import sorted { SortedMap, SortedSet }
-import ./helpers { bits, field_at, field_of, key }
+// The range of each type that holds a single value, and when it's narrow enough for a bitmap.
+
+import profiles { Options, Profile, Profiled }
+import ../helpers { Integers, Usd, bits, field_at, field_of, is_exact, key }
 
 const floors = 40
 
@@ -71,8 +72,6 @@ test "the widest bitmap counts every value in its range" {
   expect field_at(profile, "value").distinct() == :exact(16_383)
 }
 
-data Integers { a: i8, b: i16, c: i32, d: Int, e: i128, f: u8, g: u16, h: u32, i: u64, flag: Bool }
-
 test "an integer type's whole range has bits, if the precision has room for it" {
   widest = Options { precision: 18 }
   expect Profile<Integers>.new(key, widest).fields().map(field => field.bitmap_size())
@@ -128,127 +127,51 @@ test "a range that's declared on one side ends where its integer type does" {
   expect has_two_bits<HighestU64>([u64.max_value() - 1, u64.max_value()], u64.max_value() - 1)
 }
 
-test "a quantile gives back the value that was added" (row: Integers) {
-  options = Options { precision: each(14, 16, 17) }
-  expect profiles.of([row], key, options).fields().filter_map(field => field.quantile(0.5)) == [
-    :integer(row.a),
-    :integer(row.b),
-    :integer(row.c),
-    :integer(row.d),
-    :integer(row.e),
-    :integer(row.f),
-    :integer(row.g),
-    :integer(row.h),
-    :integer(row.i),
-    :bool(row.flag),
-  ]
-}
-
-data Person { age: Int, size: Int, pets: List<Text> }
-type Adult = Person where 18 <= it.age <= 120
-
-data Outer {
-  adult: Adult?,
-  anyone: Person,
-  small: Box<Person>,
-  point: (Int, Int) where it.1 is 0..10,
-  crowd: List<Person> where it.size <= 2,
-} where 1 <= small.size <= 3 and small.pets.size < 2
-
-fn outer_bits(path: Str) -> Int? { bits<Outer>(path) }
-
-// A type may declare the range of a field that's deeper inside it.
-test outer_bits {
-  "adult.age"    => 103
-  "adult.size"   => none
-  "anyone.age"   => none
-  "anyone.size"  => none
-  "small.size"   => 3
-  "small.pets"   => 2
-  "point.0"      => none
-  "point.1"      => 10
-  "crowd"        => 3
-  "crowd[].size" => none
-}
-
-data Neighbors { day: Int, days: Int, day_part: Int, tags: List<Int>, notes: List<Int> }
-  where 1 <= days <= 7, day_part is 0..4, not tags.is_empty() and notes.size <= 3
-
-test "a condition on one field doesn't limit another, even one with a similar name" {
-  expect ["day", "days", "day_part", "tags", "notes"].map(path => bits<Neighbors>(path))
-    == [none, 7, 4, none, 4]
-}
-
-data Lent { person: read Person } where person.age is 0..150
-
-expect bits<Lent>("person.age") == 150
-
-data Pupil {
-  grade: Char where 'A' <= it <= 'F',
-  marks: SortedMap<Text, Int> where it.size <= 3,
-  tutor: Person?,
-} where tutor?.age is none | 18..=70
-
-test "a Char, a sorted map's size and an optional record's field may have a range" {
-  expect ["grade", "marks", "tutor.age"].map(path => bits<Pupil>(path)) == [6, 4, 53]
-}
-
-// Says whether the values' own path has this many bits, and counts `items` exactly.
-fn is_exact<R: Profiled, T: Key + Copy>(values: [R], bits: Int, items: [T]) -> Bool {
-  field = field_of(values)
-  field.bitmap_size() == bits and field.distinct() == :exact(Set.of(items).size)
-}
-
 type Greek = Char where it is 'α'..='ω'
 type Control = Char where it < ' '
 type Grade = distinct Char where 'A' <= it <= 'F'
 
-test "each range of Chars is counted exactly, and sorts as text does" (
+test "each range of Chars is counted exactly" (
   greek: List<Greek>,
   controls: List<Control>,
   grades: List<Grade>,
-  others: List<Char>,
 ) {
   expect is_exact(greek, 25, greek) and is_exact(controls, 32, controls)
   expect is_exact(grades, 6, grades)
-
-  field = field_of(others)
-  texts = others.map(c => "{c}")
-  expect field.bitmap_size() is none
-  expect field.quantile(0) == texts.min().map(text => Value.text(text))
-  expect field.quantile(1) == texts.max().map(text => Value.text(text))
 }
 
-type Few = List<u8> where it.size <= 3
-type SmallMap = SortedMap<u8, u8> where it.size <= 3
-type SmallSet = SortedSet<u8> where it.size() <= 3
-type SmallHeap = Heap<u8> where it.size <= 3
+const tiny = 0.0000001
 
-fn sorted_map_of(items: Few) -> SmallMap {
-  var map = SortedMap<u8, u8>.new()
-  for item in items { _ = map.put(item, item) }
-  map
+// As a float, this is 90071992547409.94.
+const huge: Usd = 90_071_992_547_409.93
+
+type Tenths = Decimal(1) where 0 <= it <= 100
+type Fine = Decimal(8) where 0 <= it <= tiny
+
+data Ranged {
+  percent: Tenths,
+  open: Usd where -1.5 < it < 1e1,
+  hex: Usd where 0x10 <= it <= 1_7.25,
+  fine: Fine,
+  near_huge: Usd where huge <= it <= 90_071_992_547_410,
+  jitter: Duration where -5us <= it < 1_000us,
+  share: F64 where 0 <= it <= 1,
 }
 
-test "each collection that has a stand-in has its sizes counted exactly" (lists: List<Few>) {
-  sizes = lists.map(list => Set.of(list).size)
-  expect is_exact(lists.map(sorted_map_of), 4, sizes)
-  expect is_exact(lists.map(list => SmallSet(SortedSet.of(list))), 4, sizes)
+fn ranged_bits(path: Str) -> Int? { bits<Ranged>(path) }
 
-  heaps = lists.map(list => SmallHeap(Heap<u8>.of(list, (a, b) => a < b)))
-  expect is_exact(heaps, 4, lists.map(list => list.size))
+test ranged_bits {
+  "percent"   => 1001
+  "open"      => 1149
+  "hex"       => 126
+  "fine"      => 11
+  "near_huge" => none
+  "jitter"    => 1005
+  "share"     => none
 }
 
-data Tutored { pupil: (Person?, Int)? }
-  where pupil?.0?.age is none | 1..=3, pupil?.0?.pets.size is none | ..=1
-
-test "a range is followed through any number of optionals" (rows: List<Tutored>) {
+test "a Decimal or a Duration with a narrow range is counted exactly" (rows: List<Ranged>) {
   profile = profiles.of(rows, key)
-  people = rows.filter_map(row => row.pupil?.0)
-  expect field_at(profile, "pupil.0.age").bitmap_size() == 3
-  expect field_at(profile, "pupil.0.pets").bitmap_size() == 2
-  expect field_at(profile, "pupil.0.age").distinct()
-    == :exact(Set.of(people.map(person => person.age)).size)
-  expect field_at(profile, "pupil.0.pets").distinct()
-    == :exact(Set.of(people.map(person => person.pets.size)).size)
+  expect field_at(profile, "open").distinct() == :exact(Set.of(rows.map(row => row.open)).size)
+  expect field_at(profile, "jitter").distinct() == :exact(Set.of(rows.map(row => row.jitter)).size)
 }

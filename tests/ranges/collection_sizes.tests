@@ -1,11 +1,56 @@
-// A type's own method says nothing about how many items it holds, whatever it's called.
+// The range of a collection's sizes, and the methods that only look as if they gave one.
 
 import bitset { BitSet }
-import profiles { Profiled }
-import sorted { SortedSet }
+import profiles { Profile, Profiled }
+import sorted { SortedMap, SortedSet }
 import type_parts { Optional }
-import ./helpers { counts, field_at, field_of, key }
+import ../helpers { bits, counts, field_at, field_of, is_exact, key }
 
+data Digits { digits: List<Int> where 1 <= it.size <= 3 }
+data Tagged { corner: [Int; 2], tags: Set<Text> where it.size <= 5 }
+
+test "a range of sizes is for the collection, and not for its items" {
+  profile = profiles.of([Digits { digits: [100, -100] }], key)
+  expect field_at(profile, "digits").bitmap_size() == 3
+  expect field_at(profile, "digits[]").bitmap_size() is none
+  expect bits<Tagged>("tags") == 6 and bits<Tagged>("corner") == 1
+}
+
+data Bounded {
+  list: List<u8> where 1 <= it.size <= 9,
+  slice: [u8],
+  queue: Deque<u8> where 1 <= it.size <= 7,
+  set: Set<u8> where 1 <= it.size <= 6,
+  map: Map<u8, u8> where 1 <= it.size <= 5,
+} where 1 <= slice.size <= 8
+
+test "each kind of collection has its declared range of sizes" {
+  profile = Profile<Bounded>.new(key)
+  expect ["list", "slice", "queue", "set", "map"].map(path => field_at(profile, path).bitmap_size())
+    == [9, 8, 7, 6, 5]
+}
+
+type Few = List<u8> where it.size <= 3
+type SmallMap = SortedMap<u8, u8> where it.size <= 3
+type SmallSet = SortedSet<u8> where it.size() <= 3
+type SmallHeap = Heap<u8> where it.size <= 3
+
+fn sorted_map_of(items: Few) -> SmallMap {
+  var map = SortedMap<u8, u8>.new()
+  for item in items { _ = map.put(item, item) }
+  map
+}
+
+test "each collection that has a stand-in has its sizes counted exactly" (lists: List<Few>) {
+  sizes = lists.map(list => Set.of(list).size)
+  expect is_exact(lists.map(sorted_map_of), 4, sizes)
+  expect is_exact(lists.map(list => SmallSet(SortedSet.of(list))), 4, sizes)
+
+  heaps = lists.map(list => SmallHeap(Heap<u8>.of(list, (a, b) => a < b)))
+  expect is_exact(heaps, 4, lists.map(list => list.size))
+}
+
+// A type's own method says nothing about how many items it holds, whatever it's called.
 type Packet = distinct List<Text>
 
 fn Packet.size(self) -> Int { @value.sum(part => part.size) }
@@ -90,8 +135,6 @@ fn is_unlimited<T: Profiled + Copy + Owned>(items: T) -> Bool {
     }
   )
 }
-
-type Few = List<u8> where it.size <= 3
 
 test "any collection can be added, whatever a distinct type around it says" (
   items: List<u8>,

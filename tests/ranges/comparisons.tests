@@ -1,7 +1,7 @@
 // A range that's declared by comparisons, in a condition that says something else too.
 
 import profiles
-import ./helpers { bits, field_at, key }
+import ../helpers { bits, field_at, key }
 
 const top = 5
 
