@@ -1,5 +1,5 @@
 import profiles { Profiled }
-import ./helpers { counts, field_at, key, paths }
+import ./helpers { Row, counts, field_at, key, paths, profile_rows }
 
 data Address { city: Text, floor: Int? }
 data Customer { name: Text, address: Address?, age: Int }
@@ -74,3 +74,31 @@ Comment is Profiled {
 }
 
 expect paths<Comment>() == ["text"]
+
+type Stock { names: List<Text>, counts: List<Int> }
+
+Stock is StandIn {
+  fn stand_in(self) -> Map<Text, Int> {
+    Map.of_pairs(List.filled_by(@names.size, at => (@names[at], @counts[at])))
+  }
+
+  fn from_stand_in(take counts: Map<Text, Int>) -> Stock? {
+    Stock { names: counts.keys(), counts: counts.values() }
+  }
+}
+
+test "a type that hides its fields goes by its stand-in" {
+  stock = Stock { names: ["tea"], counts: [4] }
+  expect field_at(profile_rows([stock]), "x[value]").quantile(1) == :integer(4)
+}
+
+type Hall { seats: List<Text> }
+type Seat = index of Hall.seats
+data Linked { seat: Seat, inner: read Row<Int> }
+
+test "an index is a number, and a borrow is what it refers to" {
+  row = Row { x: 7 }
+  profile = profiles.of([Linked { seat: Seat(3), inner: row }], key)
+  expect field_at(profile, "seat").quantile(1) == :integer(3)
+  expect field_at(profile, "inner.x").quantile(1) == :integer(7)
+}

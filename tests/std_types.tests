@@ -1,3 +1,5 @@
+// The paths of std's types, and the order of those that are kept as text.
+
 import addr { Addr }
 import big
 import half { BF16, F16 }
@@ -7,7 +9,7 @@ import system { FileTime }
 import time { Date, NanoDuration, TimeOfDay, Timestamp, YearMonth }
 import u128 { U128 }
 import uuid { Uuid }
-import ./helpers { Row, counts, field_at, field_of, key, paths, profile_rows }
+import ./helpers { counts, field_at, field_of, key, paths, profile_rows }
 
 fn median<T: Profiled + Copy>(values: [T]) -> Value? {
   field_at(profile_rows(values), "x").quantile(0.5)
@@ -21,30 +23,6 @@ expect paths<Standard>()
 data Network { address: Addr, packets: big.Nat }
 
 expect paths<Network>() == ["address", "packets"]
-
-// Being readable from text doesn't cost a user's record its field paths.
-data Point { x: Int, y: Int }
-
-Point is Shown, FromText {
-  fn text(self) -> Text { "{@x},{@y}" }
-
-  fn read(text: Str) -> Point? {
-    (x, y) = text.cut(',')
-    Point { x: try x.to_int(), y: try (try y).to_int() }
-  }
-}
-
-expect paths<Point>() == ["x", "y"]
-
-// With a field that's private, it's profiled as its text.
-type Code { letters: Text }
-
-Code is Shown, FromText {
-  fn text(self) -> Text { @letters }
-  fn read(text: Str) -> Code? { Code { letters: text } }
-}
-
-expect median([Code { letters: "AB" }]) == :text("AB")
 
 test "dates and times sort by time" {
   dates = [(2027, 10), (999, 1), (2027, 9)].map(((year, month)) => Date { year, month, day: 1 })
@@ -117,31 +95,3 @@ test "each kind of float sorts as a number, and its NaN is missing" (a: F64, b: 
 }
 
 expect median(['é', 'a', 'z']) == :text("z")
-
-type Stock { names: List<Text>, counts: List<Int> }
-
-Stock is StandIn {
-  fn stand_in(self) -> Map<Text, Int> {
-    Map.of_pairs(List.filled_by(@names.size, at => (@names[at], @counts[at])))
-  }
-
-  fn from_stand_in(take counts: Map<Text, Int>) -> Stock? {
-    Stock { names: counts.keys(), counts: counts.values() }
-  }
-}
-
-test "a type that hides its fields goes by its stand-in" {
-  stock = Stock { names: ["tea"], counts: [4] }
-  expect field_at(profile_rows([stock]), "x[value]").quantile(1) == :integer(4)
-}
-
-type Hall { seats: List<Text> }
-type Seat = index of Hall.seats
-data Linked { seat: Seat, inner: read Row<Int> }
-
-test "an index is a number, and a borrow is what it refers to" {
-  row = Row { x: 7 }
-  profile = profiles.of([Linked { seat: Seat(3), inner: row }], key)
-  expect field_at(profile, "seat").quantile(1) == :integer(3)
-  expect field_at(profile, "inner.x").quantile(1) == :integer(7)
-}

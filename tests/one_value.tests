@@ -1,11 +1,13 @@
-// Which of the types that are read from text are one value, and which keep their paths.
+// Which types are one value, which is profiled as its text, and which keep their paths.
 
 import addr { Endpoint }
 import codec
+import net { Host }
+import profiles
 import system { FileName }
 import time { YearMonth }
 import ./helpers {
-  Flat, Row, Seat, field_at, field_of, has_profile_of, is_its_text, paths, profile_rows,
+  Flat, Row, Seat, field_at, field_of, has_profile_of, is_its_text, key, paths, profile_rows,
 }
 
 fn file_name(text: Str) -> FileName { FileName.of(text) else panic("it's a single name") }
@@ -104,3 +106,42 @@ test "any other distinct or refined type is profiled as what it wraps" (
 
 expect paths<YearMonth>() == ["year", "month"]
 expect paths<Endpoint>() == ["address", "port"]
+
+// Being readable from text doesn't cost a user's record its field paths.
+data Spot { x: Int, y: Int }
+
+Spot is Shown, FromText {
+  fn text(self) -> Text { "{@x},{@y}" }
+
+  fn read(text: Str) -> Spot? {
+    (x, y) = text.cut(',')
+    Spot { x: try x.to_int(), y: try (try y).to_int() }
+  }
+}
+
+expect paths<Spot>() == ["x", "y"]
+
+// With a field that's private, it's profiled as its text.
+type Code { letters: Text }
+
+Code is Shown, FromText {
+  fn text(self) -> Text { @letters }
+  fn read(text: Str) -> Code? { Code { letters: text } }
+}
+
+expect field_at(profile_rows([Code { letters: "AB" }]), "x").quantile(0.5) == :text("AB")
+
+data Upload { file: Path }
+
+test "a path is profiled as the text that it prints" {
+  name = "report.csv"
+  profile = profiles.of([Upload { file: "inbox/{name}" }], key)
+  expect field_at(profile, "file").quantile(0.5) == :text("inbox/report.csv")
+}
+
+test "each safe string that prints has the profile of its text" (word: Text) {
+  expect is_its_text<Path>(["inbox/{word}"])
+  expect is_its_text<Href>(["https://example.com/{word}"])
+  expect is_its_text<Host>(["example.com"])
+  expect is_its_text<LogLine>(["got {word}"])
+}
