@@ -42,6 +42,22 @@ test "two batches that share their values still fit" {
   expect listed(field_at(profile, "")) == ["a x3", "b x3"]
 }
 
+test "a field can outgrow its capacity after trillions of values" {
+  var profile = profiles.of([1, 2], key, two)
+  for _ in 0..40 { profile.merge(copy profile) }
+
+  full = field_at(profile, "")
+  expect full.count == 2_199_023_255_552 and full.distinct() == :exact(2)
+  expect full.quantile(0.5) == :integer(1)
+
+  profile.add(3)
+  over = field_at(profile, "")
+  expect over.distinct() is some(:estimate(_))
+  expect over.quantile(0.5) == :integer(2) and over.greatest() == :integer(3)
+  expect listed(over) == ["1 x1099511627775", "2 x1099511627775"]
+  expect over.rank_error() == 0 and over.count_error() == 1
+}
+
 test "a profile with another common capacity is refused" {
   var profile = letters("aaab")
   expect profile.merge(letters("bb", Options { common_capacity: 3 })) fails :different_options

@@ -1,4 +1,5 @@
 import profiles { Options, Profile, Profiled, Refusal, Value }
+import time { Timestamp }
 import ./helpers { Row, Usd, common_rows, counts, field_at, key, profile_rows }
 
 fn tables<R: Profiled>(profile: Profile<R>) -> (Text, Text) {
@@ -57,6 +58,30 @@ test "marking a list's items leaves its sizes alone" {
   expect counts(profile, "x[]") == (0, 3) and items.distinct() == :exact(0)
   expect items.least() is none and items.greatest() is none
   expect common_rows(profile) == ["x size 0 1 33.3% 0", "x size 1 1 33.3% 0", "x size 2 1 33.3% 0"]
+}
+
+type Tender = cash | voucher(code: Text)
+
+data Sale { stock: Map<Text, Int>, payment: Tender }
+
+test "marking a map's values, or what a case holds, leaves the keys and the cases alone" {
+  sales = [
+    Sale { stock: Map<Text, Int>.of_pairs([("tea", -1), ("jam", 4)]), payment: :voucher("N/A") },
+    Sale { stock: Map<Text, Int>.of_pairs([("tea", -1)]), payment: :cash },
+  ]
+
+  var profile = profiles.of(sales, key)
+  expect profile.mark_missing("stock[value]", :integer(-1)) == 2
+  expect counts(profile, "stock[key]") == (3, 0)
+  expect profile.mark_missing("payment.voucher.code", :text("N/A")) == 1
+  expect counts(profile, "payment") == (2, 0)
+  expect field_at(profile, "payment").distinct() == :exact(2)
+}
+
+test "a Timestamp is marked with all nine decimal places" {
+  var profile = profile_rows([Timestamp.from_nanos(0)])
+  expect profile.mark_missing("x", :text("1970-01-01T00:00:00Z")) == 0
+  expect profile.mark_missing("x", :text("1970-01-01T00:00:00.000000000Z")) == 1
 }
 
 test "shards can be marked before or after they're merged, and the mark isn't remembered" {
@@ -126,6 +151,15 @@ test "a field that isn't counted in full is refused, unless the value is beyond 
 
   for number in [-1000, 31] { expect profile.mark_missing("x", :integer(number)) == 0 }
   expect tables(profile) == tables(before)
+}
+
+test "NaN isn't refused in a field that isn't counted in full, and a refusal says why" {
+  var profile = profile_rows([1.0, 2.0, 3.0], Options { common_capacity: 2 })
+  expect profile.mark_missing("x", :float(F64.nan())) == 0
+
+  printed = "{profile.mark_missing("x", :float(2.5))}" catch refusal { "{refusal}" }
+  expect printed
+    == "can't mark a value in a field that has had more different values than the common capacity"
 }
 
 test "a field can be marked up to the common capacity, and no further" {

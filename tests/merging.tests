@@ -67,3 +67,15 @@ test "a merge with another key or other options is refused, and changes nothing"
   expect profile.merge(profiles.of([event(2)], key, options)) fails :different_options
   expect totals(profile) == before
 }
+
+test "when both the key and the options differ, the refusal names the key" {
+  var profile = profiles.of([1.0, 2.0, 3.0], key, Options { common_capacity: 2 })
+  printed = {
+    profile.merge(profiles.of([4.0], HashKey.from_bytes([2; 16])))
+    "merged"
+  } catch mismatch {
+    "{mismatch}"
+  }
+
+  expect printed == "can't merge profiles that were made with different keys"
+}

@@ -7,7 +7,8 @@ import profiles
 import system { FileName }
 import time { YearMonth }
 import ./helpers {
-  Flat, Row, Seat, field_at, field_of, has_profile_of, is_its_text, key, paths, profile_rows,
+  Flat, Row, Seat, counts, field_at, field_of, has_profile_of, is_its_text, key, paths,
+  profile_rows,
 }
 
 fn file_name(text: Str) -> FileName { FileName.of(text) else panic("it's a single name") }
@@ -39,6 +40,24 @@ test "an id of four bytes is one value" {
   expect field_at(profile, "x").distinct() == :exact(2)
   expect field_at(profile, "x").greatest() == :text("01020304")
   expect profile.mark_missing("x", :text("00000000")) == 2
+}
+
+type LongId = distinct [u8; 16]
+
+LongId is Shown, FromText {
+  fn text(self) -> Text { codec.hex(@value) }
+  fn read(_: Str) -> LongId? { none }
+}
+
+data Batch { ids: List<LongId?> }
+
+test "an optional id in a list is one value" {
+  zeros = LongId([0; 16])
+  var profile = profiles.of([Batch { ids: [zeros, none, zeros, LongId([255; 16])] }], key)
+  expect paths<Batch>() == ["ids", "ids[]"]
+  expect counts(profile, "ids[]") == (3, 1) and field_at(profile, "ids[]").distinct() == :exact(2)
+  expect profile.mark_missing("ids[]", :text("0".repeat(32))) == 2
+  expect field_at(profile, "ids").commonest().map(common => common.value) == [:integer(4)]
 }
 
 type Month = distinct Int where 1 <= it <= 12
@@ -106,6 +125,20 @@ test "any other distinct or refined type is profiled as what it wraps" (
 
 expect paths<YearMonth>() == ["year", "month"]
 expect paths<Endpoint>() == ["address", "port"]
+
+type Level = high | low | middle
+
+Level is Shown, FromText {
+  is_number = true
+
+  fn text(self) -> Text { ["9", "1", "5"][Int(self)] }
+  fn read(text: Str) -> Level? { Level.all.first_where(level => "{level}" == text) }
+}
+
+test "a variant keeps the order of its cases, even if it says that it's a number" {
+  field = field_of([Level.high, :low, :middle])
+  expect field.least() == :case("high") and field.greatest() == :case("middle")
+}
 
 // Being readable from text doesn't cost a user's record its field paths.
 data Spot { x: Int, y: Int }

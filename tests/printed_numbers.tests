@@ -43,6 +43,18 @@ Written is Shown, FromText {
   fn read(text: Str) -> Written? { Written { words: text } }
 }
 
+test "two ways to print one number are different values, which sort side by side" {
+  var profile =
+    profiles.of(["1000", "16", "1,000", "1,5", "999"].map(words => Written { words }), key)
+  before = field_at(profile, "")
+  expect before.distinct() == :exact(5)
+  expect before.least() == :text("1,5") and before.quantile(0.5) == :text("999")
+
+  expect profile.mark_missing("", :text("1000")) == 1
+  after = field_at(profile, "")
+  expect after.quantile(0.5) == :text("16") and after.greatest() == :text("1,000")
+}
+
 // Says whether the first is the least and the second the greatest, in a profile of just these two.
 fn sorts_before(first: Str, second: Str) -> Bool {
   field = field_of([Written { words: second }, Written { words: first }])

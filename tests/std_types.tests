@@ -24,6 +24,11 @@ data Network { address: Addr, packets: big.Nat }
 
 expect paths<Network>() == ["address", "packets"]
 
+test "addresses sort as text" {
+  addresses = ["9.0.0.1", "10.0.0.1"].map(text => Addr.read(text) else panic("it's an address"))
+  expect field_of(addresses).least() == :text("10.0.0.1")
+}
+
 test "dates and times sort by time" {
   dates = [(2027, 10), (999, 1), (2027, 9)].map(((year, month)) => Date { year, month, day: 1 })
   expect median(dates) == :text("2027-09-01")

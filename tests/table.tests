@@ -1,5 +1,5 @@
 import big
-import profiles { Options, Profiled }
+import profiles { Options, Profile, Profiled }
 import time { Date }
 import ./helpers { field_at, field_of, key }
 
@@ -22,6 +22,21 @@ test "the table has a row for each path, and no control characters" {
     "volts             1        0         1  size 2  size 2  size 2  size 2             0",
     "volts[]           2        0         2  1.5     1.5     3.25    3.25               0",
   ]
+}
+
+data Inner { n: Int }
+data Outer { inner: Inner, tags: List<Text> }
+
+test "a new profile has a row for each path, and lists no values" {
+  profile = Profile<Outer>.new(key)
+  expect profile.table().lines() == [
+    "path     count  missing  distinct  least  median  p99  greatest  rank error",
+    "inner        0        0",
+    "inner.n      0        0         0  -      -       -    -                  0",
+    "tags         0        0         0  -      -       -    -                  0",
+    "tags[]       0        0         0  -      -       -    -                  0",
+  ]
+  expect profile.common_table().lines() == ["path  value  count  share  count error"]
 }
 
 type Millis = Int where 1 <= it <= 1000

@@ -43,6 +43,12 @@ test mixed_bits {
   "items"        => 4
 }
 
+data Steps { start: Int, end: Int } where 0 <= start, start < end, end <= 100
+
+test "a range isn't followed from one condition to the next" {
+  expect bits<Steps>("start") is none and bits<Steps>("end") is none
+}
+
 test "two fields that share a condition are counted exactly" {
   profile = profiles.of(List.filled_by(20, at => Pair { a: at % 5 + 1, b: at / 5 + 2 }), key)
   expect field_at(profile, "a").distinct() == :exact(5)

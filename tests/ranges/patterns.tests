@@ -51,6 +51,10 @@ test patterned_bits {
   "or_other"  => none
 }
 
+type Choice = Int where it is 1 | 2 | 4
+
+test "a range runs from the lowest choice to the highest" { expect bits<Choice>() == 4 }
+
 test "each value that a pattern allows has a bit" (rows: List<Patterned>) {
   profile = profiles.of(rows, key)
   expect field_at(profile, "open").distinct() == :exact(Set.of(rows.map(row => row.open)).size)

@@ -46,6 +46,10 @@ test declared_bits {
   "short_text"  => none
 }
 
+type Yes = Bool where it
+
+test "a Bool has two bits, whatever its condition says" { expect bits<Yes>() == 2 }
+
 data NearLimit { under: Int where 1 <= it <= 15, equal: Int where 1 <= it <= 16, wide: u16 }
 
 test "a range has to be narrower than the register count" {
