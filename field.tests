@@ -57,9 +57,6 @@ test "an estimate is never more than the count" {
   }
 }
 
-// README.md gives these, and what they mean for the errors.
-expect Options {} == Options { precision: 14, quantile_capacity: 2048, common_capacity: 1000 }
-
 test "every sketch is as large as the options say" {
   options = Options {
     precision: each(4, 18),

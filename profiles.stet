@@ -3,10 +3,12 @@
 
 pub module
 
+import ./answers
 import ./field
 import ./hash_key
 import ./hyperloglog
 import ./layout { Column, Layout }
+import ./options
 import ./quantiles
 import ./refusal
 import ./report
@@ -15,15 +17,15 @@ import ./values
 import ./walk
 
 pub type Capacity = quantiles.Capacity
-pub type CommonCapacity = field.CommonCapacity
-pub type CommonValue = field.CommonValue
-pub type DistinctCount = field.DistinctCount
+pub type CommonCapacity = options.CommonCapacity
+pub type CommonValue = answers.CommonValue
+pub type DistinctCount = answers.DistinctCount
 pub type Field = field.Field
-pub type Fraction = field.Fraction
+pub type Fraction = answers.Fraction
 pub type HashKey = hash_key.HashKey
 pub type Kind = values.Kind
 pub type Mismatch = tally.Mismatch
-pub type Options = field.Options
+pub type Options = options.Options
 pub type Places = values.Places
 pub type Precision = hyperloglog.Precision
 pub type Refusal = refusal.Refusal

@@ -1,8 +1,9 @@
 // Holds a Field for each column of a layout, and counts values into them by position.
 
-import ./field { Field, Options }
+import ./field { Field }
 import ./hash_key { HashKey }
 import ./layout { Column }
+import ./options { Options }
 import ./refusal { Refusal }
 import ./values { Value }
 
