@@ -53,7 +53,8 @@ pub fn Counter.add(edit self, value: T) {
   @error += make_room(edit @counts, @capacity)
 }
 
-// `add` would need a Text, and copying each one just to look it up is much slower.
+// This is `add` for a borrowed text. A Map can be searched with a Str, but code that's generic in T
+// has to be given a Text, and copying each one just to look it up is much slower.
 pub fn add_text(edit counter: Counter<Text>, text: Str) {
   claim counter.added.values == old counter.added.values + [text]
   claim counter.capacity == old counter.capacity
@@ -72,6 +73,7 @@ pub fn Counter.has_room_for(self, value: T) -> Bool {
   @is_exact() and (@size() < @capacity or @counts.has(value))
 }
 
+// This is `has_room_for` for a borrowed text, for the same reason as `add_text`.
 pub fn has_room_for_text(counter: Counter<Text>, text: Str) -> Bool {
   claim result == (distinct_count(counter.added.values + [text]) <= counter.capacity)
 
@@ -222,7 +224,7 @@ pub fn Counter.at_rank(self, rank: Int) -> T {
 }
 
 // Returns a quantile sketch of all that were added.
-pub fn Counter.sketch(self, capacity: Capacity) -> QuantileSketch<T> {
+pub fn Counter.quantile_sketch(self, capacity: Capacity) -> QuantileSketch<T> {
   require @is_exact()
   claim result.added.values == @added.values
 

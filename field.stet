@@ -7,20 +7,18 @@ import ./bitmap { Bitmap }
 import ./bounds { Bounds }
 import ./counter { Counter, distinct_count }
 import ./hash_key { HashKey }
-import ./hyperloglog { HyperLogLog, register_count }
+import ./hyperloglog { register_count }
 import ./options { Options }
-import ./quantiles { QuantileSketch, is_greatest, is_least, is_near_rank }
+import ./quantiles { is_greatest, is_least, is_near_rank }
 import ./refusal { Refusal, refusal_for }
+import ./summary { Summary, is_beyond }
 import ./values { Kind, Value, code_of_value }
 
-// The sketches only answer once `common` has had to drop a value. Beside a bitmap, it has room for
-// the whole range, and so never does. The quantile sketch is empty until then, since it would keep
-// a copy of a value for each time that it repeats.
-type Summary =
+type AnySummary =
   | counts_only
   | narrow_numbers(low: i128, seen: Bitmap, common: Counter<i128>)
-  | numbers(sketch: HyperLogLog, quantiles: QuantileSketch<i128>, common: Counter<i128>)
-  | texts(sketch: HyperLogLog, quantiles: QuantileSketch<Text>, common: Counter<Text>)
+  | numbers(Summary<i128>)
+  | texts(Summary<Text>)
 
 pub type Field {
   pub readonly path: Text,
@@ -30,11 +28,9 @@ pub type Field {
   pub readonly count: Size = 0,
   pub readonly missing: Size = 0,
 
-  summary: Summary,
+  summary: AnySummary,
 }
   claim @summary is :counts_only or @count == @codes().size + @texts().size
-  claim if @summary is :numbers(_, quantiles, common) { backs_up(quantiles, common) }
-  claim if @summary is :texts(_, quantiles, common) { backs_up(quantiles, common) }
 
   // A bitmap has a bit for each code that was added, and no other bit is set.
   claim if @summary is :narrow_numbers(low, seen, common) {
@@ -44,28 +40,19 @@ pub type Field {
       and every position in 0..seen.size { seen.has(position) == codes.has(low + position) }
   }
 
-// Says whether the sketch has no values while the counter is exact, and all of them afterward.
-spec fn backs_up<T: Key + Ordered + Copy + Owned>(
-  quantiles: QuantileSketch<T>,
-  common: Counter<T>,
-) -> Bool {
-  quantiles.added.values == if common.is_exact() { [] } else { common.added.values }
-}
-
 // `bounds` has to include every code that the field can have.
 internal fn Field.new(take path: Text, take kind: Kind, bounds: Bounds, options: Options) -> Field {
   claim result.path == old path and result.kind == old kind and result.is_empty()
   claim result.has_bitmap_for(bounds, options) and result.has_capacity_for(options)
 
-  Options { precision, quantile_capacity, common_capacity } = options
-  summary: Summary = if kind is :record {
+  summary: AnySummary = if kind is :record {
     :counts_only
   } else if kind is :text | :number_as_text {
-    :texts(HyperLogLog(precision), QuantileSketch(quantile_capacity), Counter(common_capacity))
-  } else if bounds.size_under(register_count(precision)) is some(size) {
+    :texts(Summary(options))
+  } else if bounds.size_under(register_count(options.precision)) is some(size) {
     :narrow_numbers(bounds.low, Bitmap(size), Counter(size))
   } else {
-    :numbers(HyperLogLog(precision), QuantileSketch(quantile_capacity), Counter(common_capacity))
+    :numbers(Summary(options))
   }
 
   Field { path, kind, summary }
@@ -89,11 +76,8 @@ pub fn Field.distinct(self) -> DistinctCount? {
       proof positions_count_distinct(@codes(), low, seen.size)
       :exact(seen.count())
     }
-    :numbers(_, _, common) if common.is_exact() => :exact(common.size())
-    :texts(_, _, common) if common.is_exact() => :exact(common.size())
-    :numbers(sketch, _, _) | :texts(sketch, _, _) =>
-      // An estimate can overshoot, but there can't be more distinct values than values.
-      :estimate(sketch.estimate().round().to_int_clamped(0, @count))
+    :numbers(summary) => summary.distinct()
+    :texts(summary) => summary.distinct()
   }
 }
 
@@ -109,7 +93,7 @@ pub fn Field.quantile(self, fraction: Fraction) -> Value? {
   claim (result is none) == (@count == 0 or @summary is :counts_only)
   claim if result is some(value) {
     rank = rank_of(fraction, @count)
-    if @summary is :texts(_, _, _) {
+    if @summary is :texts(_) {
       any text in @texts() {
         identical(value, @kind.value_of_text(text))
           and is_near_rank(@texts(), text, rank, @rank_error())
@@ -131,17 +115,9 @@ pub fn Field.quantile(self, fraction: Fraction) -> Value? {
   match @summary {
     :counts_only => none
     :narrow_numbers(_, _, common) => @kind.value_of_code(common.at_rank(rank))
-    :numbers(_, quantiles, common) => @kind.value_of_code(at_rank(quantiles, common, rank))
-    :texts(_, quantiles, common) => @kind.value_of_text(at_rank(quantiles, common, rank))
+    :numbers(summary) => @kind.value_of_code(summary.at_rank(rank))
+    :texts(summary) => @kind.value_of_text(summary.at_rank(rank))
   }
-}
-
-fn at_rank<T: Key + Ordered + Copy + Owned>(
-  quantiles: QuantileSketch<T>,
-  common: Counter<T>,
-  rank: Int,
-) -> T {
-  if common.is_exact() { common.at_rank(rank) } else { quantiles.at_rank(rank) }
 }
 
 // Returns the least value that was present, in the quantiles' order. Returns none if there was
@@ -166,8 +142,8 @@ pub fn Field.rank_error(self) -> Size {
 
   match @summary {
     :counts_only | :narrow_numbers(_, _, _) => 0
-    :numbers(_, quantiles, common) => if common.is_exact() { 0 } else { quantiles.rank_error() }
-    :texts(_, quantiles, common) => if common.is_exact() { 0 } else { quantiles.rank_error() }
+    :numbers(summary) => summary.rank_error()
+    :texts(summary) => summary.rank_error()
   }
 }
 
@@ -179,7 +155,7 @@ pub fn Field.commonest(self) -> List<CommonValue> {
 
   // Each listed value occurred, and its count is within the error below the true one.
   claim every common in result {
-    if @summary is :texts(_, _, _) {
+    if @summary is :texts(_) {
       any text in @texts() {
         identical(common.value, @kind.value_of_text(text))
           and 0 <= @texts().count_of(text) - common.count <= error
@@ -205,11 +181,17 @@ pub fn Field.commonest(self) -> List<CommonValue> {
 
   match @summary {
     :counts_only => []
-    :narrow_numbers(_, _, common) | :numbers(_, _, common) => common.commonest()
-      .map(((code, count)) => CommonValue { value: @kind.value_of_code(code), count })
-    :texts(_, _, common) => common.commonest()
-      .map(((text, count)) => CommonValue { value: @kind.value_of_text(text), count })
+    :narrow_numbers(_, _, common) => list_of(common, code => @kind.value_of_code(code))
+    :numbers(summary) => list_of(summary.counter, code => @kind.value_of_code(code))
+    :texts(summary) => list_of(summary.counter, text => @kind.value_of_text(text))
   }
+}
+
+fn list_of<T: Key + Ordered + Copy + Owned>(
+  counter: Counter<T>,
+  value_of: pure fn(T) -> Value,
+) -> List<CommonValue> {
+  counter.commonest().map(((kept, count)) => CommonValue { value: value_of(kept), count })
 }
 
 // The most by which a listed count can be short, and the most times that any other value occurred.
@@ -223,8 +205,9 @@ pub fn Field.count_error(self) -> Size {
 
   match @summary {
     :counts_only => 0
-    :narrow_numbers(_, _, common) | :numbers(_, _, common) => common.error
-    :texts(_, _, common) => common.error
+    :narrow_numbers(_, _, common) => common.error
+    :numbers(summary) => summary.counter.error
+    :texts(summary) => summary.counter.error
   }
 }
 
@@ -261,16 +244,8 @@ internal fn Field.add_code(edit self, code: i128, key: HashKey) {
       seen.add(Int(code - low))
       common.add(code)
     }
-    :numbers(sketch, quantiles, common) => {
-      sketch.add(key.hash_number(code))
-      if not common.has_room_for(code) {
-        catch_up(edit quantiles, common)
-        quantiles.add(code)
-      }
-
-      common.add(code)
-    }
-    :counts_only | :texts(_, _, _) => panic("this kind of field has no codes")
+    :numbers(summary) => summary.add(code, key.hash_number(code))
+    :counts_only | :texts(_) => panic("this kind of field has no codes")
   }
 
   @count += 1
@@ -281,27 +256,9 @@ internal fn Field.add_text(edit self, text: Str, key: HashKey) {
   claim @count == old @count + 1 and @missing == old @missing
   claim @is_like(old self) and @codes() == (old self).codes()
 
-  :texts(sketch, quantiles, common) = edit @summary else panic("this kind of field has no texts")
-  sketch.add(key.hash_text(text))
-  if not counter.has_room_for_text(common, text) {
-    catch_up(edit quantiles, common)
-    quantiles.add(text)
-  }
-
-  counter.add_text(edit common, text)
+  :texts(texts) = edit @summary else panic("this kind of field has no texts")
+  summary.add_text(edit texts, text, key.hash_text(text))
   @count += 1
-}
-
-// Gives the sketch the counter's values, unless it has them already. This has to come before the
-// counter first drops one.
-fn catch_up<T: Key + Ordered + Copy + Owned>(
-  edit quantiles: QuantileSketch<T>,
-  common: Counter<T>,
-) {
-  proved require backs_up(quantiles, common)
-  claim quantiles.added.values == common.added.values
-
-  if common.is_exact() { quantiles = common.sketch(quantiles.capacity) }
 }
 
 // Moves each occurrence of a value from present to missing, and returns how many moved.
@@ -327,60 +284,14 @@ internal fn Field.mark_missing(edit self, value: Value, key: HashKey) -> Size fa
 
       removed
     }
-    :numbers(sketch, quantiles, common) => {
-      code = code_of_value(value) else return 0
-      remove(code, edit sketch, quantiles, edit common, kept => key.hash_number(kept))
-    }
-    :texts(sketch, quantiles, common) => {
-      text = @kind.text_of_value(value)
-      remove(text, edit sketch, quantiles, edit common, kept => key.hash_text(kept))
-    }
+    :numbers(summary) =>
+      summary.remove(code_of_value(value) else return 0, code => key.hash_number(code))
+    :texts(summary) => summary.remove(@kind.text_of_value(value), text => key.hash_text(text))
   }
 
   @count -= moved
   @missing += moved
   moved
-}
-
-// Forgets each occurrence of a value, and returns how many there were.
-fn remove<T: Key + Ordered + Copy + Owned>(
-  value: T,
-  edit sketch: HyperLogLog,
-  quantiles: QuantileSketch<T>,
-  edit common: Counter<T>,
-  hash: pure fn(T) -> u64,
-) -> Size fails Refusal {
-  spec values = old common.added.values
-  proved require backs_up(quantiles, common)
-  claim succeeds == ((old common).is_exact() or is_beyond(values, value))
-  claim if fails {
-    identical(sketch, old sketch) and identical(common, old common)
-  }
-
-  claim if succeeds {
-    common.added.values == values.filter(other => other != value)
-      and result == values.size - common.added.values.size
-  }
-
-  claim backs_up(quantiles, common) and common.capacity == old common.capacity
-
-  if not common.is_exact() {
-    // Only the extremes are still exact, so any value between them may have occurred.
-    if quantiles.at_rank(1) <= value <= quantiles.at_rank(quantiles.count) {
-      fail :not_counted_in_full
-    }
-
-    return 0
-  }
-
-  removed = common.remove(value)
-  if removed == 0 { return 0 }
-
-  // The distinct-count sketch will answer if the field outgrows its counter. It can't forget a
-  // value, so it's made again from those that are left.
-  sketch = HyperLogLog(sketch.precision)
-  for (kept, _) in common.commonest() { sketch.add(hash(kept)) }
-  removed
 }
 
 // `other` has to be for the same column, with the same key and options.
@@ -395,42 +306,18 @@ internal fn Field.merge(edit self, other: Field) {
       seen.merge(more_seen)
       common.merge(more_common)
     }
-    :numbers(sketch, quantiles, common) => {
-      :numbers(more_sketch, more_quantiles, more_common) = other.summary else panic(unlike_fields)
-      sketch.merge(more_sketch)
-      merge_values(edit quantiles, edit common, more_quantiles, more_common)
+    :numbers(summary) => {
+      :numbers(more) = other.summary else panic(unlike_fields)
+      summary.merge(more)
     }
-    :texts(sketch, quantiles, common) => {
-      :texts(more_sketch, more_quantiles, more_common) = other.summary else panic(unlike_fields)
-      sketch.merge(more_sketch)
-      merge_values(edit quantiles, edit common, more_quantiles, more_common)
+    :texts(summary) => {
+      :texts(more) = other.summary else panic(unlike_fields)
+      summary.merge(more)
     }
   }
 
   @count += other.count
   @missing += other.missing
-}
-
-fn merge_values<T: Key + Ordered + Copy + Owned>(
-  edit quantiles: QuantileSketch<T>,
-  edit common: Counter<T>,
-  more_quantiles: QuantileSketch<T>,
-  more_common: Counter<T>,
-) {
-  proved require backs_up(quantiles, common), backs_up(more_quantiles, more_common)
-  claim common.added.values == old common.added.values + more_common.added.values
-  claim backs_up(quantiles, common) and common.capacity == old common.capacity
-
-  if not common.has_room_for_all(more_common) {
-    catch_up(edit quantiles, common)
-    if more_common.is_exact() {
-      quantiles.merge(more_common.sketch(quantiles.capacity))
-    } else {
-      quantiles.merge(more_quantiles)
-    }
-  }
-
-  common.merge(more_common)
 }
 
 const unlike_fields = "one column with the same options has one kind of summary"

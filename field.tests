@@ -57,6 +57,14 @@ test "an estimate is never more than the count" {
   }
 }
 
+fn options_of<T: Key + Ordered + Copy + Owned>(summary: Summary<T>) -> Options {
+  Options {
+    precision: summary.hyperloglog.precision,
+    quantile_capacity: summary.quantiles.capacity,
+    common_capacity: summary.counter.capacity,
+  }
+}
+
 test "every sketch is as large as the options say" {
   options = Options {
     precision: each(4, 18),
@@ -64,17 +72,10 @@ test "every sketch is as large as the options say" {
     common_capacity: each(1, 7000),
   }
 
-  (precision, capacity) = (options.precision, options.quantile_capacity)
-
-  expect Field.new("n", :integer, unbounded, options).summary is :numbers(sketch, quantiles, common)
-    and common.capacity == options.common_capacity
-    and sketch.precision == precision
-    and quantiles.capacity == capacity
-  expect Field.new("t", :text, unbounded, options).summary
-      is :texts(text_sketch, texts, common_texts)
-    and common_texts.capacity == options.common_capacity
-    and text_sketch.precision == precision
-    and texts.capacity == capacity
+  expect Field.new("n", :integer, unbounded, options).summary is :numbers(numbers)
+    and options_of(numbers) == options
+  expect Field.new("t", :text, unbounded, options).summary is :texts(texts)
+    and options_of(texts) == options
   expect Field.new("b", :bool, Bounds { low: 0, high: 1 }, options).summary
       is :narrow_numbers(_, _, flags)
     and flags.capacity == 2

@@ -6,13 +6,14 @@ part of field
 // have these, and the texts.
 internal spec fn Field.codes(self) -> [i128] {
   match @summary {
-    :narrow_numbers(_, _, common) | :numbers(_, _, common) => common.added.values
-    :counts_only | :texts(_, _, _) => []
+    :narrow_numbers(_, _, common) => common.added.values
+    :numbers(summary) => summary.values()
+    :counts_only | :texts(_) => []
   }
 }
 
 internal spec fn Field.texts(self) -> [Text] {
-  if @summary is :texts(_, _, common) { common.added.values } else { [] }
+  if @summary is :texts(summary) { summary.values() } else { [] }
 }
 
 internal spec fn Field.is_empty(self) -> Bool {
@@ -31,8 +32,9 @@ internal spec fn Field.has_bitmap_for(self, bounds: Bounds, options: Options) ->
 internal spec fn Field.capacity(self) -> Int {
   match @summary {
     :counts_only => 0
-    :narrow_numbers(_, _, common) | :numbers(_, _, common) => common.capacity
-    :texts(_, _, common) => common.capacity
+    :narrow_numbers(_, _, common) => common.capacity
+    :numbers(summary) => summary.counter.capacity
+    :texts(summary) => summary.counter.capacity
   }
 }
 
@@ -54,8 +56,8 @@ spec fn Field.values_held(self) -> Int {
   match @summary {
     :counts_only => 0
     :narrow_numbers(_, _, common) => common.size()
-    :numbers(_, quantiles, common) => quantiles.values_held() + common.size()
-    :texts(_, quantiles, common) => quantiles.values_held() + common.size()
+    :numbers(summary) => summary.values_held()
+    :texts(summary) => summary.values_held()
   }
 }
 
@@ -70,7 +72,7 @@ pub proof fn repeats_take_no_memory(field: Field) {
 }
 
 internal spec fn Field.has_least(self, value: Value) -> Bool {
-  if @summary is :texts(_, _, _) {
+  if @summary is :texts(_) {
     any text in @texts() {
       identical(value, @kind.value_of_text(text)) and is_least(@texts(), text)
     }
@@ -82,7 +84,7 @@ internal spec fn Field.has_least(self, value: Value) -> Bool {
 }
 
 internal spec fn Field.has_greatest(self, value: Value) -> Bool {
-  if @summary is :texts(_, _, _) {
+  if @summary is :texts(_) {
     any text in @texts() {
       identical(value, @kind.value_of_text(text)) and is_greatest(@texts(), text)
     }
@@ -132,13 +134,9 @@ internal spec fn Field.is_marked(self, earlier: Field, value: Value) -> Bool {
 // only knows that of one beyond its extremes, or one that can never be present.
 internal spec fn Field.knows_count_of(self, value: Value) -> Bool {
   if @is_counted_in_full() { return true }
-  if @summary is :texts(_, _, _) { return is_beyond(@texts(), @kind.text_of_value(value)) }
+  if @summary is :texts(_) { return is_beyond(@texts(), @kind.text_of_value(value)) }
   code = code_of_value(value) else return true
   is_beyond(@codes(), code)
-}
-
-spec fn is_beyond<T: Ordered + Exact>(values: [T], value: T) -> Bool {
-  every other in values { value < other } or every other in values { other < value }
 }
 
 internal spec fn Field.can_mark(self, value: Value) -> Bool {
