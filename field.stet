@@ -1,13 +1,14 @@
-// The profile of one field.
+// The profile of one field. It chooses how the field's values are summarized, and turns the codes
+// or texts that the summary holds back into values.
 
-part field_spec, proofs/field
+part field_spec
 
 import ./answers { CommonValue, DistinctCount, Fraction }
-import ./bitmap { Bitmap }
 import ./bounds { Bounds }
 import ./counter { Counter, distinct_count }
 import ./hash_key { HashKey }
 import ./hyperloglog { register_count }
+import ./narrow { NarrowSummary, never_drops_a_value }
 import ./options { Options }
 import ./quantiles { is_greatest, is_least, is_near_rank }
 import ./refusal { Refusal, refusal_for }
@@ -16,7 +17,7 @@ import ./values { Kind, Value, code_of_value }
 
 type AnySummary =
   | counts_only
-  | narrow_numbers(low: i128, seen: Bitmap, common: Counter<i128>)
+  | narrow_numbers(NarrowSummary)
   | numbers(Summary<i128>)
   | texts(Summary<Text>)
 
@@ -32,14 +33,6 @@ pub type Field {
 }
   claim @summary is :counts_only or @count == @codes().size + @texts().size
 
-  // A bitmap has a bit for each code that was added, and no other bit is set.
-  claim if @summary is :narrow_numbers(low, seen, common) {
-    codes = common.added.values
-    common.capacity == seen.size
-      and every code in codes { low <= code < low + seen.size }
-      and every position in 0..seen.size { seen.has(position) == codes.has(low + position) }
-  }
-
 // `bounds` has to include every code that the field can have.
 internal fn Field.new(take path: Text, take kind: Kind, bounds: Bounds, options: Options) -> Field {
   claim result.path == old path and result.kind == old kind and result.is_empty()
@@ -50,7 +43,7 @@ internal fn Field.new(take path: Text, take kind: Kind, bounds: Bounds, options:
   } else if kind is :text | :number_as_text {
     :texts(Summary(options))
   } else if bounds.size_under(register_count(options.precision)) is some(size) {
-    :narrow_numbers(bounds.low, Bitmap(size), Counter(size))
+    :narrow_numbers(NarrowSummary(bounds.low, size))
   } else {
     :numbers(Summary(options))
   }
@@ -60,22 +53,13 @@ internal fn Field.new(take path: Text, take kind: Kind, bounds: Bounds, options:
 
 // Returns how many different values were present, or none for a nested record.
 pub fn Field.distinct(self) -> DistinctCount? {
-  claim if @summary is :narrow_numbers(low, seen, _) {
-    result is some(:exact(count))
-      and count == range_list(0, seen.size).count(position => @codes().has(low + position))
-  }
-
   claim (result is some(:exact(_))) == (@summary is not :counts_only and @is_counted_in_full())
   claim if result is some(:exact(count)) { count == @different_values() }
-
   claim if result is some(:estimate(count)) { 0 <= count <= @count }
 
   match @summary {
     :counts_only => none
-    :narrow_numbers(low, seen, _) => {
-      proof positions_count_distinct(@codes(), low, seen.size)
-      :exact(seen.count())
-    }
+    :narrow_numbers(summary) => :exact(summary.distinct())
     :numbers(summary) => summary.distinct()
     :texts(summary) => summary.distinct()
   }
@@ -83,7 +67,7 @@ pub fn Field.distinct(self) -> DistinctCount? {
 
 // Returns how many bits the field's bitmap has, or none if it has no bitmap.
 pub fn Field.bitmap_size(self) -> Size? {
-  if @summary is :narrow_numbers(_, seen, _) { seen.size } else { none }
+  if @summary is :narrow_numbers(summary) { summary.seen.size } else { none }
 }
 
 // Returns the value whose rank is `fraction * count`, rounded up, give or take `rank_error`. So 0.5
@@ -114,7 +98,7 @@ pub fn Field.quantile(self, fraction: Fraction) -> Value? {
   rank = rank_of(fraction, @count)
   match @summary {
     :counts_only => none
-    :narrow_numbers(_, _, common) => @kind.value_of_code(common.at_rank(rank))
+    :narrow_numbers(summary) => @kind.value_of_code(summary.counter.at_rank(rank))
     :numbers(summary) => @kind.value_of_code(summary.at_rank(rank))
     :texts(summary) => @kind.value_of_text(summary.at_rank(rank))
   }
@@ -141,7 +125,7 @@ pub fn Field.rank_error(self) -> Size {
   claim if @is_counted_in_full() { result == 0 }
 
   match @summary {
-    :counts_only | :narrow_numbers(_, _, _) => 0
+    :counts_only | :narrow_numbers(_) => 0
     :numbers(summary) => summary.rank_error()
     :texts(summary) => summary.rank_error()
   }
@@ -181,7 +165,7 @@ pub fn Field.commonest(self) -> List<CommonValue> {
 
   match @summary {
     :counts_only => []
-    :narrow_numbers(_, _, common) => list_of(common, code => @kind.value_of_code(code))
+    :narrow_numbers(summary) => list_of(summary.counter, code => @kind.value_of_code(code))
     :numbers(summary) => list_of(summary.counter, code => @kind.value_of_code(code))
     :texts(summary) => list_of(summary.counter, text => @kind.value_of_text(text))
   }
@@ -199,13 +183,13 @@ pub fn Field.count_error(self) -> Size {
   claim (result == 0) == @is_counted_in_full()
   claim result * (@capacity() + 1) <= @count
 
-  if @summary is :narrow_numbers(low, seen, _) {
-    proof positions_count_distinct(@codes(), low, seen.size)
+  if @summary is :narrow_numbers(summary) {
+    proof never_drops_a_value(summary)
   }
 
   match @summary {
     :counts_only => 0
-    :narrow_numbers(_, _, common) => common.error
+    :narrow_numbers(summary) => summary.counter.error
     :numbers(summary) => summary.counter.error
     :texts(summary) => summary.counter.error
   }
@@ -240,10 +224,7 @@ internal fn Field.add_code(edit self, code: i128, key: HashKey) {
   claim @is_like(old self) and @texts() == (old self).texts()
 
   match edit @summary {
-    :narrow_numbers(low, seen, common) => {
-      seen.add(Int(code - low))
-      common.add(code)
-    }
+    :narrow_numbers(summary) => summary.add(code)
     :numbers(summary) => summary.add(code, key.hash_number(code))
     :counts_only | :texts(_) => panic("this kind of field has no codes")
   }
@@ -273,17 +254,7 @@ internal fn Field.mark_missing(edit self, value: Value, key: HashKey) -> Size fa
 
   moved = match edit @summary {
     :counts_only => panic("a nested record is refused")
-    :narrow_numbers(low, seen, common) => {
-      code = code_of_value(value) else return 0
-      removed = common.remove(code)
-      if removed > 0 { seen.remove(Int(code - low)) }
-      prove every kept in common.added.values { low <= kept < low + seen.size }
-      prove every position in 0..seen.size {
-        seen.has(position) == common.added.values.has(low + position)
-      }
-
-      removed
-    }
+    :narrow_numbers(summary) => summary.remove(code_of_value(value) else return 0)
     :numbers(summary) =>
       summary.remove(code_of_value(value) else return 0, code => key.hash_number(code))
     :texts(summary) => summary.remove(@kind.text_of_value(value), text => key.hash_text(text))
@@ -300,11 +271,9 @@ internal fn Field.merge(edit self, other: Field) {
 
   match edit @summary {
     :counts_only => if other.summary is not :counts_only { panic(unlike_fields) }
-    :narrow_numbers(low, seen, common) => {
-      :narrow_numbers(its_low, more_seen, more_common) = other.summary else panic(unlike_fields)
-      if its_low != low { panic(unlike_fields) }
-      seen.merge(more_seen)
-      common.merge(more_common)
+    :narrow_numbers(summary) => {
+      :narrow_numbers(more) = other.summary else panic(unlike_fields)
+      summary.merge(more)
     }
     :numbers(summary) => {
       :numbers(more) = other.summary else panic(unlike_fields)

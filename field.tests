@@ -77,6 +77,6 @@ test "every sketch is as large as the options say" {
   expect Field.new("t", :text, unbounded, options).summary is :texts(texts)
     and options_of(texts) == options
   expect Field.new("b", :bool, Bounds { low: 0, high: 1 }, options).summary
-      is :narrow_numbers(_, _, flags)
-    and flags.capacity == 2
+      is :narrow_numbers(flags)
+    and flags.counter.capacity == 2
 }

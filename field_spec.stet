@@ -3,16 +3,21 @@
 part of field
 
 // The codes that were added to a field and haven't been marked as missing, in order. Only proofs
-// have these, and the texts.
+// have these, and the texts. Both are opaque because a proof about a whole profile is ten times
+// slower if it goes into each field's kinds of summary.
 internal spec fn Field.codes(self) -> [i128] {
+  opaque
+
   match @summary {
-    :narrow_numbers(_, _, common) => common.added.values
+    :narrow_numbers(summary) => summary.codes()
     :numbers(summary) => summary.values()
     :counts_only | :texts(_) => []
   }
 }
 
 internal spec fn Field.texts(self) -> [Text] {
+  opaque
+
   if @summary is :texts(summary) { summary.values() } else { [] }
 }
 
@@ -32,7 +37,7 @@ internal spec fn Field.has_bitmap_for(self, bounds: Bounds, options: Options) ->
 internal spec fn Field.capacity(self) -> Int {
   match @summary {
     :counts_only => 0
-    :narrow_numbers(_, _, common) => common.capacity
+    :narrow_numbers(summary) => summary.counter.capacity
     :numbers(summary) => summary.counter.capacity
     :texts(summary) => summary.counter.capacity
   }
@@ -55,7 +60,7 @@ internal spec fn Field.is_counted_in_full(self) -> Bool {
 spec fn Field.values_held(self) -> Int {
   match @summary {
     :counts_only => 0
-    :narrow_numbers(_, _, common) => common.size()
+    :narrow_numbers(summary) => summary.counter.size()
     :numbers(summary) => summary.values_held()
     :texts(summary) => summary.values_held()
   }
@@ -66,9 +71,7 @@ pub proof fn repeats_take_no_memory(field: Field) {
   require field.is_counted_in_full()
   claim field.values_held() == field.different_values()
 
-  if field.summary is :narrow_numbers(low, seen, _) {
-    positions_count_distinct(field.codes(), low, seen.size)
-  }
+  if field.summary is :narrow_numbers(summary) { never_drops_a_value(summary) }
 }
 
 internal spec fn Field.has_least(self, value: Value) -> Bool {

@@ -1,6 +1,6 @@
 // Lemmas for a bitmap's distinct count.
 
-part of field
+part of narrow
 
 spec fn positions_taken(codes: [i128], low: i128, size: Int) -> Int {
   range_list(0, size).count(position => codes.has(low + position))
