@@ -1,4 +1,5 @@
-// How each type that holds a single value is profiled.
+// How each type that holds a single value is profiled. A Decimal and an index have blocks and not
+// lines, and so are in one_value.stet.
 
 part of walk
 
@@ -107,14 +108,6 @@ F32 is Profiled {
   fn add_to(self, edit tally: Tally, at: Size) { add_float(self, edit tally, at) }
 }
 
-every Decimal is Profiled {
-  fn describe(edit layout: Layout, path: Str, conditions: [Condition]) {
-    layout.add(path, :decimal(Self.places), allowed_by(conditions, :decimal_places(Self.places)))
-  }
-
-  fn add_to(self, edit tally: Tally, at: Size) { tally.add_code(at, @units) }
-}
-
 Duration is Profiled {
   fn describe(edit layout: Layout, path: Str, conditions: [Condition]) {
     layout.add(path, :duration, allowed_by(conditions, :microseconds))
@@ -126,6 +119,21 @@ Duration is Profiled {
 Moment is Profiled {
   fn describe(edit layout: Layout, path: Str, _: [Condition]) { layout.add(path, :moment) }
   fn add_to(self, edit tally: Tally, at: Size) { tally.add_code(at, @micros()) }
+}
+
+// A NanoDuration's text has units, and "9ns" would sort after "1s".
+time.NanoDuration is Profiled {
+  fn describe(edit layout: Layout, path: Str, _: [Condition]) { layout.add(path, :integer) }
+  fn add_to(self, edit tally: Tally, at: Size) { tally.add_code(at, @ns) }
+}
+
+// A FileTime's text is its count of nanoseconds, and "200" would sort before "9".
+system.FileTime is Profiled {
+  fn describe(edit layout: Layout, path: Str, _: [Condition]) { layout.add(path, :integer) }
+
+  fn add_to(self, edit tally: Tally, at: Size) {
+    tally.add_code(at, i128(@seconds) * 1_000_000_000 + @subsecond_nanos)
+  }
 }
 
 Text is Profiled {
@@ -144,10 +152,5 @@ Char is Profiled {
     layout.add(path, :character, all.overlap(allowed_by(conditions, :whole_numbers)))
   }
 
-  fn add_to(self, edit tally: Tally, at: Size) { tally.add_code(at, Int(self)) }
-}
-
-every Index is Profiled {
-  fn describe(edit layout: Layout, path: Str, _: [Condition]) { layout.add(path, :integer) }
   fn add_to(self, edit tally: Tally, at: Size) { tally.add_code(at, Int(self)) }
 }

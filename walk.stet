@@ -1,6 +1,7 @@
 // Goes through the parts of any type, to list its field paths and to count its values.
+// one_value.stet decides which types are taken apart by the functions here.
 
-part collections, scalars, opaque, printed
+part collections, scalars, one_value
 
 import big
 import bitset { BitSet }
@@ -64,105 +65,89 @@ Frozen<T: Profiled + Owned> is Profiled {
   fn add_to(self, edit tally: Tally, at: Size) { T.add_to(@value, edit tally, at) }
 }
 
-// A refined or distinct type shares the path of what it wraps, and is profiled as that unless it's
-// one value that's read from text.
-every MaybePrinted + wrapper of Profiled is Profiled {
-  fn describe(edit layout: Layout, path: Str, conditions: [Condition]) {
-    if Self.printing() is some(printing) { return layout.add(path, printing.kind()) }
+// A refined or distinct type shares the path of what it wraps.
+fn describe_wrapped<W: wrapper of Profiled>(
+  edit layout: Layout,
+  path: Str,
+  conditions: [Condition],
+) {
+  own = conditions_in(W.facts.rules, W.facts.limits)
 
-    own = conditions_in(Self.facts.rules, Self.facts.limits)
-
-    // Only a refined type has rules. A distinct type with a `where` refines one that has none.
-    on_inner = if Self.facts.rules.is_empty() {
-      conditions_through("value", conditions)
-    } else {
-      (by_next_step(own).get("it") else []) + conditions
-    }
-
-    for _<F> in Self { F.describe(edit layout, path, on_inner) }
+  // Only a refined type has rules. A distinct type with a `where` refines one that has none.
+  on_inner = if W.facts.rules.is_empty() {
+    conditions_through("value", conditions)
+  } else {
+    (by_next_step(own).get("it") else []) + conditions
   }
 
-  fn add_to(self, edit tally: Tally, at: Size) {
-    if Self.printing() is some(printing) { return printing.add(@printed_text(), edit tally, at) }
-    for part in Self { self[part].add_to(edit tally, at) }
-  }
+  for _<F> in W { F.describe(edit layout, path, on_inner) }
 }
 
-// A date, a UUID or an address has public parts, but is one value. The first block that fits a type
-// answers for it, so this has to come before those for variants and records.
-every FromText + StandIn is Profiled {
-  fn describe(edit layout: Layout, path: Str, _: [Condition]) {
-    describe_printed<Self>(edit layout, path)
-  }
-
-  fn add_to(self, edit tally: Tally, at: Size) { add_printed(self, edit tally, at) }
+fn add_wrapped<W: wrapper of Profiled>(wrapper: W, edit tally: Tally, at: Size) {
+  for part in W { wrapper[part].add_to(edit tally, at) }
 }
 
 // A variant's own path has its cases. What a case holds is only counted when that case is chosen.
-every variant of Profiled is Profiled {
-  fn describe(edit layout: Layout, path: Str, _: [Condition]) {
-    if Self.facts.nests { fail endless_paths(Self.facts.name) }
+fn describe_variant<V: variant of Profiled>(edit layout: Layout, path: Str) {
+  if V.facts.nests { fail endless_paths(V.facts.name) }
 
-    var names = List<Text>()
-    for case in Self { names.push(case.name) }
+  var names = List<Text>()
+  for case in V { names.push(case.name) }
 
-    bounds = Bounds { low: 0, high: names.size - 1 }
-    layout.add_parent(path, :variant(names), bounds, (edit inner) => {
-      for case in Self {
-        case_path = part_path(path, case.name, case.index)
-        for part<F> in case {
-          is_whole_case = case.size == 1 and part.name.is_empty()
-          inner_path = if is_whole_case {
-            case_path
-          } else {
-            part_path(case_path, part.name, part.index)
-          }
-
-          F.describe(edit inner, inner_path, [])
-        }
-      }
-    })
-  }
-
-  fn add_to(self, edit tally: Tally, at: Size) {
-    var inner: Size = at + 1
-    for case in Self {
-      if self is case(values) {
-        tally.add_code(at, case.index)
-        for part in case {
-          values[part].add_to(edit tally, inner)
-          inner = tally.after(inner)
+  bounds = Bounds { low: 0, high: names.size - 1 }
+  layout.add_parent(path, :variant(names), bounds, (edit inner) => {
+    for case in V {
+      case_path = part_path(path, case.name, case.index)
+      for part<F> in case {
+        is_whole_case = case.size == 1 and part.name.is_empty()
+        inner_path = if is_whole_case {
+          case_path
+        } else {
+          part_path(case_path, part.name, part.index)
         }
 
-        return
+        F.describe(edit inner, inner_path, [])
       }
-
-      for _ in case { inner = tally.after(inner) }
     }
+  })
+}
+
+fn add_variant<V: variant of Profiled>(variant: V, edit tally: Tally, at: Size) {
+  var inner: Size = at + 1
+  for case in V {
+    if variant is case(values) {
+      tally.add_code(at, case.index)
+      for part in case {
+        values[part].add_to(edit tally, inner)
+        inner = tally.after(inner)
+      }
+
+      return
+    }
+
+    for _ in case { inner = tally.after(inner) }
   }
 }
 
-every record of Profiled is Profiled {
-  fn describe(edit layout: Layout, path: Str, conditions: [Condition]) {
-    if Self.facts.nests { fail endless_paths(Self.facts.name) }
+fn describe_record<R: record of Profiled>(edit layout: Layout, path: Str, conditions: [Condition]) {
+  if R.facts.nests { fail endless_paths(R.facts.name) }
 
-    on_record = conditions_in(Self.facts.rules, Self.facts.limits) + conditions
-    on_parts = by_next_step(on_record)
-    layout.add_parent(path, :record, unbounded, (edit inner) => {
-      for part<F> in Self {
-        on_part = on_parts.get(part_step(part.name, part.index)) else []
-        F.describe(edit inner, part_path(path, part.name, part.index), on_part)
-      }
-    })
-  }
-
-  fn add_to(self, edit tally: Tally, at: Size) {
-    tally.add_record(at)
-    var inner: Size = at + 1
-    for part in Self {
-      self[part].add_to(edit tally, inner)
-      inner = tally.after(inner)
+  on_record = conditions_in(R.facts.rules, R.facts.limits) + conditions
+  on_parts = by_next_step(on_record)
+  layout.add_parent(path, :record, unbounded, (edit inner) => {
+    for part<F> in R {
+      on_part = on_parts.get(part_step(part.name, part.index)) else []
+      F.describe(edit inner, part_path(path, part.name, part.index), on_part)
     }
+  })
+}
+
+fn add_record<R: record of Profiled>(record: R, edit tally: Tally, at: Size) {
+  tally.add_record(at)
+  var inner: Size = at + 1
+  for part in R {
+    record[part].add_to(edit tally, inner)
+    inner = tally.after(inner)
   }
 }
 

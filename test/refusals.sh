@@ -46,3 +46,18 @@ expect_refusal 'skip that field' <<'END'
 data Visit { link: Url }
 fn main() { Console.print(Profile<Visit>.new(profiles.new_key()).table()) }
 END
+
+# A list that's read from text is profiled by that line, so another module has to be able to see it.
+cat > tmp/private_id.stet <<'END'
+pub type Id = distinct List<Int>
+
+Id is Shown, FromText {
+  fn text(self) -> Text { "{@value}" }
+  fn read(_: Str) -> Id? { none }
+}
+END
+
+expect_refusal 'Mark the line `pub`' <<'END'
+import ./private_id { Id }
+fn main() { Console.print(Profile<Id>.new(profiles.new_key()).table()) }
+END

@@ -140,6 +140,30 @@ test "a variant keeps the order of its cases, even if it says that it's a number
   expect field.least() == :case("high") and field.greatest() == :case("middle")
 }
 
+type Price = Decimal(2)
+type Rate = Decimal(2)
+
+Price is Shown, FromText {
+  fn text(self) -> Text { "{@units} cents" }
+  fn read(_: Str) -> Price? { none }
+}
+
+Rate is Shown, FromText {
+  fn text(self) -> Text { "{@units} points" }
+  fn read(_: Str) -> Rate? { none }
+}
+
+Rate is StandIn {
+  fn stand_in(self) -> Int { @units }
+  fn from_stand_in(take units: Int) -> Rate? { Rate.units(units) }
+}
+
+// This depends on the order of the blocks.
+test "a Decimal that's read from text is only its text if it has a stand-in too" {
+  expect field_of<Price>([1.50]).least() == :decimal(150, 2)
+  expect is_its_text<Rate>([1.50])
+}
+
 // Being readable from text doesn't cost a user's record its field paths.
 data Spot { x: Int, y: Int }
 
