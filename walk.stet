@@ -11,7 +11,8 @@ import time
 import type_parts { Array, Optional, Read, Refused, Slice }
 import ./bounds { Bounds, unbounded }
 import ./conditions {
-  Condition, allowed_by, by_next_step, conditions_in, conditions_on_contents, conditions_through,
+  Condition, allowed_by, by_next_step, conditions_in, inside_box, inside_distinct, inside_optional,
+  inside_refined,
 }
 import ./layout { Layout, part_path, part_step }
 import ./tally { Tally }
@@ -33,7 +34,7 @@ pub trait Profiled reads {
 
 Optional<T: Profiled> is Profiled {
   fn describe(edit layout: Layout, path: Str, conditions: [Condition]) {
-    T.describe(edit layout, path, conditions_through("?", conditions))
+    T.describe(edit layout, path, inside_optional(conditions))
   }
 
   fn add_to(self, edit tally: Tally, at: Size) {
@@ -51,7 +52,7 @@ Read<T: Profiled> is Profiled {
 
 Box<T: Profiled> is Profiled {
   fn describe(edit layout: Layout, path: Str, conditions: [Condition]) {
-    T.describe(edit layout, path, conditions_on_contents(conditions))
+    T.describe(edit layout, path, inside_box(conditions))
   }
 
   fn add_to(self, edit tally: Tally, at: Size) { T.add_to(@value, edit tally, at) }
@@ -59,7 +60,7 @@ Box<T: Profiled> is Profiled {
 
 Frozen<T: Profiled + Owned> is Profiled {
   fn describe(edit layout: Layout, path: Str, conditions: [Condition]) {
-    T.describe(edit layout, path, conditions_on_contents(conditions))
+    T.describe(edit layout, path, inside_box(conditions))
   }
 
   fn add_to(self, edit tally: Tally, at: Size) { T.add_to(@value, edit tally, at) }
@@ -75,9 +76,9 @@ fn describe_wrapped<W: wrapper of Profiled>(
 
   // Only a refined type has rules. A distinct type with a `where` refines one that has none.
   on_inner = if W.facts.rules.is_empty() {
-    conditions_through("value", conditions)
+    inside_distinct(conditions)
   } else {
-    (by_next_step(own).get("it") else []) + conditions
+    inside_refined(own) + conditions
   }
 
   for _<F> in W { F.describe(edit layout, path, on_inner) }
