@@ -3,7 +3,7 @@
 
 import type_parts { Limit, Range, Rule }
 import ./bounds { Bounds, unbounded }
-import ./codes { Scale }
+import ./ends { Scale }
 import ./ranges { bounds_of_range, bounds_of_size_limit, bounds_of_source, required_terms }
 import ./tokens { names_in, tokens_of }
 

@@ -3,7 +3,7 @@
 
 import type_parts { End, Range, Unit }
 import ./bounds { Bounds, no_codes, unbounded }
-import ./codes { Scale, code_of_literal, code_of_words }
+import ./ends { Scale, code_of_end, code_of_words }
 import ./tokens { inside_parentheses }
 
 // What to look for in a condition's source, such as `it.pets.size`, and what its codes count.
@@ -100,7 +100,7 @@ fn Subject.is_emptiness_test(self, method: Str) -> Bool {
     and @is_named_by(["{owner}.size"])
 }
 
-// In a chain such as `0 <= start < end <= 100`, each literal limits every other link.
+// In a chain such as `0 <= start < end <= 100`, each end limits every other link.
 fn Subject.bounds_of_chain(self, tokens: [Str]) -> Bounds {
   // These may be the brackets of a list of types, as in `limit<4>()` or `limit<List<Int>>()`.
   if tokens.has("<") and tokens.any(token => token is ">" | ">>") { return unbounded }
@@ -165,12 +165,12 @@ fn Subject.bounds_of_choice(self, tokens: [Str]) -> Bounds {
   @at_least(tokens[..dots], false).overlap(@at_most(tokens[dots + 1..], tokens[dots] == ".."))
 }
 
-fn Subject.at_least(self, literal: [Str], is_open: Bool) -> Bounds {
-  code = code_of_literal(literal, @scale) else return unbounded
+fn Subject.at_least(self, end: [Str], is_open: Bool) -> Bounds {
+  code = code_of_end(end, @scale) else return unbounded
   Bounds { ..unbounded, low: code.checked_add(Int(is_open)) else return no_codes }
 }
 
-fn Subject.at_most(self, literal: [Str], is_open: Bool) -> Bounds {
-  code = code_of_literal(literal, @scale) else return unbounded
+fn Subject.at_most(self, end: [Str], is_open: Bool) -> Bounds {
+  code = code_of_end(end, @scale) else return unbounded
   Bounds { ..unbounded, high: code.checked_sub(Int(is_open)) else return no_codes }
 }

@@ -1,6 +1,6 @@
 import ./tokens { tokens_of }
 
-fn code(source: Str, scale: Scale) -> i128? { code_of_literal(try tokens_of(source), scale) }
+fn code(source: Str, scale: Scale) -> i128? { code_of_end(try tokens_of(source), scale) }
 
 test code {
   "1_000", :whole_numbers                    => 1000

@@ -1,4 +1,4 @@
-// Reads a number that's written in a condition as one of a field's codes.
+// Reads the end of a range, as it's written in a condition, as one of a field's codes.
 
 import time
 import ./tokens { inside_parentheses }
@@ -6,11 +6,14 @@ import ./tokens { inside_parentheses }
 // What a field's codes count.
 pub type Scale = items | whole_numbers | decimal_places(Int) | microseconds
 
-// Returns the code of a literal and its sign, or of arithmetic on literals that gives a duration.
+// Returns the code of an end that's a literal, or arithmetic on literals that gives a duration.
 // Returns none if the tokens are anything else.
-pub fn code_of_literal(tokens: [Str], scale: Scale) -> i128? {
-  if scale is :microseconds { return result_of(tokens) }
+pub fn code_of_end(tokens: [Str], scale: Scale) -> i128? {
+  if scale is :microseconds { result_of_arithmetic(tokens) } else { code_of_literal(tokens, scale) }
+}
 
+// The literal may have a sign.
+fn code_of_literal(tokens: [Str], scale: Scale) -> i128? {
   match tokens {
     ["-", literal] => code_of_words("-{try words_of(literal)}", scale)
     [literal] => code_of_words(try words_of(literal), scale)
@@ -20,13 +23,14 @@ pub fn code_of_literal(tokens: [Str], scale: Scale) -> i128? {
 
 // Works out arithmetic on whole numbers and durations, which count microseconds. The compiler only
 // does that for whole numbers. Returns none if a part of it is longer than a Duration can be.
-fn result_of(tokens: [Str]) -> i128? {
+fn result_of_arithmetic(tokens: [Str]) -> i128? {
   // allow(may-not-terminate): it only comes back here with less of the source.
   at = last_operator(tokens, ["+", "-"])
     else last_operator(tokens, ["*", "/", "%"])
-    else return operand(tokens)
+    else return result_of_operand(tokens)
 
-  (left, right) = (try result_of(tokens[..at]), try result_of(tokens[at + 1..]))
+  (left, right) =
+    (try result_of_arithmetic(tokens[..at]), try result_of_arithmetic(tokens[at + 1..]))
   number = try match tokens[at] {
     "+" => left.checked_add(right)
     "-" => left.checked_sub(right)
@@ -49,9 +53,9 @@ fn last_operator(tokens: [Str], operators: [Str]) -> Size? {
   none
 }
 
-fn operand(tokens: [Str]) -> i128? {
-  if tokens is ["-", ..] { return -(try operand(tokens[1..])) }
-  if inside_parentheses(tokens) is some(inner) { return result_of(inner) }
+fn result_of_operand(tokens: [Str]) -> i128? {
+  if tokens is ["-", ..] { return -(try result_of_operand(tokens[1..])) }
+  if inside_parentheses(tokens) is some(inner) { return result_of_arithmetic(inner) }
 
   [literal] = tokens else return none
   words = try words_of(literal)
