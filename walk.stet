@@ -15,8 +15,9 @@ import ./conditions {
   inside_refined,
 }
 import ./layout { Layout, part_path, part_step }
+import ./number_order { sortable_number }
 import ./tally { Tally }
-import ./values { Kind, float_code, sortable_number }
+import ./values { Kind, float_code }
 
 // The two members have to visit a type's parts in the same order, since a value finds its column
 // by position.
