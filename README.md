@@ -1,7 +1,17 @@
 # profiles
-A Stet package that profiles every field of any record type, without being told its fields. For each field path it reports how many values are missing, how many are distinct, the least and the greatest, any quantile, and the commonest values. Profiles of separate batches merge, and a placeholder such as "N/A" can be marked as missing afterward.
+This Stet package gives you a quick look at a new feed of records before you trust it. It profiles every field of any record type, nested records and lists included, without being told the fields. For each one it reports how many values are missing, how many are distinct, the least and the greatest, any quantile, and the commonest values.
 
-Add it with `stet add DIR you/profiles`, where DIR is this folder. To call `new_key`, put `may use Random` below its entry in your package.stet. Or pass 16 secret random bytes of your own to `HashKey.from_bytes`.
+Profiles of separate batches merge, so you can profile shards in parallel. If a profile shows a placeholder such as "N/A", you can mark it as missing afterward.
+
+## Profiling some records
+Make a project and add the package to it, where DIR is the folder that this file is in.
+
+```
+stet new orders tool empty
+cd orders
+stet add DIR you/profiles
+```
+The example makes a random key, so add an indented line that says `may use Random` to your package.stet, below the one that starts with `package you/profiles`. Then put this in src/main.stet.
 
 ```stet
 import you/profiles { Profile }
@@ -26,6 +36,8 @@ fn main() {
   if prices.quantile(0.5) is some(median) { Console.print("The median price is {median}.") }
 }
 ```
+`stet run src/main.stet` prints two tables and a line.
+
 ```
 path                  count  missing  distinct  least              median             p99                greatest           rank error
 customer                  2        0
@@ -42,12 +54,12 @@ prices[]              250                    1   33.3%            0
 
 The median price is 400.
 ```
-A distinct count that's an estimate has a `~` before it. The second table has ten rows for each field unless you say otherwise, and leaves out a value whose count isn't above the count error. Both tables quote texts, and cut a value at 40 characters.
+The first table has a row for each field path. A distinct count that's an estimate has a `~` before it. The second table has each field's commonest values. It has ten rows for each field unless you say otherwise, and leaves out a value whose count isn't above the count error. Both tables quote texts, and cut a value at 40 characters.
 
-[demo/main.stet](demo/main.stet) profiles a day's shards in parallel. Build it with `stet build demo/main.stet`.
+[demo/main.stet](demo/main.stet) is a larger example, which profiles a day's shards in parallel. Run it from this folder with `stet run demo/main.stet`.
 
-## What a profile has
-`fields()` returns a `Field` for each path, and `get(path)` finds one.
+## Reading a field's answers
+A profile's `fields()` returns a `Field` for each path, and `get(path)` finds one.
 
 | Field | What it is |
 |-|-|
@@ -60,55 +72,14 @@ A distinct count that's an estimate has a `~` before it. The second table has te
 | `count_error()` | The most by which a listed count can be short, and the most times that any other value occurred. It's a guarantee too. |
 | `bitmap_size()` | How many bits its bitmap has, or none if it has no bitmap. |
 
-A field is *counted in full* if it has a bitmap, or has had no more different values than the common capacity. It then lists every value with its true count, and both of its errors are 0.
-
-| In the type | Its paths |
-|-|-|
-| A nested record or a tuple | `customer` has only counts, and `customer.email` or `point.0` a part. |
-| A list, an array, a set or a heap | `prices` has the sizes, and `prices[]` the items. |
-| A map | `tags` has the sizes, and there are `tags[key]` and `tags[value]`. |
-| A date, a UUID, a file name, or a distinct list or array that's `FromText` | `id` is one value, which is its text. |
-| A variant | `payment` has the cases, and `payment.voucher.code` what a case holds. |
-
-A field gets a bitmap if its declared range has fewer values than a sketch has registers. That covers a Bool, a u8 or a variant too. A range may be declared in a `where` on the field, on its type or on a record around it:
-
-| Written as | For example |
-|-|-|
-| Comparisons | `1 <= it <= 12`, `0 <= start < end <= 100`, `'A' <= it <= 'F'`, `'\u{400}' <= it <= '\u{8ff}'`, `1 <= it.size <= 4`, `18 <= it.age <= 120` |
-| A pattern | `it is 0..=100`, `it is 1 \| 2 \| 4`, `it is '\t' \| ','`, `weekday is none \| 1..=7`, `tutor?.age is none \| 18..=70` |
-| Those, joined by `and` or `or` | `1 <= a <= 5 and 1 <= b <= 5`, `1 <= it <= 12 and it != 3`, `1 <= month <= 12 and if closed { … }` |
-
-An end that's written out is seen in each of those, and so is arithmetic on durations that are written out, such as `2 * 5ms`. An end that's a named constant, or arithmetic on whole numbers, is only seen in a condition that does nothing but compare one field with its ends. So write `where 1 <= a <= top, 1 <= b <= top`, with a comma in place of `and`. Even then, these ends can't be known:
-
-| An end that's | For example |
-|-|-|
-| Arithmetic on a constant that's a Decimal or a Duration | `it <= limit * 2` |
-| A call other than `min` or `max`, or a constant that's computed by one | `it <= Usd(3)`, or `it <= top` after `const top = top_of()` |
-| The size of a constant List | `it < names.size` |
-| A type's size parameter | `type Upto<n> = Int where 0 <= it <= n` |
-| Named or computed, for a Char, a nested field, a `.value` or a SortedSet's size | `it <= last_letter`, `it.age <= oldest`, `packet.value.size <= top` |
-| Named or computed, below the size of a slice, a SortedMap or a collection in a Box or a Frozen | `fewest <= items.size` |
-
-A range isn't followed from one condition or `and` to the next, so `0 <= start, start < end, end <= 100` gives neither field both ends. Write it as one chain. Nor is a range seen inside an `if` or a `match`, or in a condition that has both one of those and an `or`. A field is profiled as if an end that isn't seen hadn't been declared, so `bitmap_size()` is then usually none.
-
-A type with private fields has to allow it, with `Order is Profiled { may read }`, and `{ may read; skip card }` leaves a field out. A `Url`, or another type that std won't print, has to be left out. If a list or a text of your own is `FromText`, and is profiled from another module, that line has to be `pub`. A profile keeps some of the values themselves, so guard it as you do the records.
-
-## Numbers that are kept as text
-A type that's profiled as its text, and says `is_number = true` in its `FromText` line, sorts as a number. It's still listed and marked as it prints, as in `:text("45,000")`.
-
-| It prints as | For example | And sorts |
-|-|-|-|
-| Digits, with or without a sign, commas, a point, and an exponent that fits in an Int | `7`, `+007`, `-45,000`, `1,234.50`, `.5`, `1e-7`, `2.5E+3` | By its value. A comma is always a thousands mark, so `1,5` is fifteen. |
-| `NaN` | | Not at all, since it's missing. |
-| Anything else that starts with `-` | `-Infinity`, `-9%` | Before every number, in byte order. |
-| Anything else | `Infinity`, `9%`, `$5`, `1 000` | After every number, in byte order, so `10%` comes before `9%`. |
-
-Two ways to print one number, such as `1000` and `1,000`, are different values that sort side by side.
+A field whose type declares a narrow range, as `Month` does above, has a *bitmap* of the values that it has seen. A field is *counted in full* if it has a bitmap, or has had no more different values than the *common capacity*, which is 1,000 by default. It then lists every value with its true count, and both of its errors are 0.
 
 ## Marking a placeholder as missing
 If the second table shows a placeholder, `mark_missing(path, value)` corrects the profile without another pass over the feed. It moves each occurrence under that path from present to missing, and returns how many moved. The field then answers as if they had been missing when they were added.
 
 ```stet
+import you/profiles
+
 data Person { age: Int? }
 
 fn main() {
@@ -135,12 +106,33 @@ A request that can't be carried out fails with a `Refusal`, and changes nothing.
 | `:different_kind`, `:different_places` | The value is of another kind than the field's, or has other decimal places. |
 | `:not_counted_in_full` | The field isn't counted in full, so it no longer knows how often a value occurred. Mark each batch before it's merged, if the batches are counted in full, or profile with a larger common capacity. A value beyond its extremes isn't refused, and none moves. Nor is a float's NaN, or a text that isn't one Char under a Char's path. |
 
+## Which paths a type has
+Each field has a path, and so does each thing that's inside one.
+
+| In the type | Its paths |
+|-|-|
+| A nested record or a tuple | `customer` has only counts, and `customer.email` or `point.0` a part. |
+| A list, an array, a set or a heap | `prices` has the sizes, and `prices[]` the items. |
+| A map | `tags` has the sizes, and there are `tags[key]` and `tags[value]`. |
+| A date, a UUID, a file name, or a distinct list or array that's `FromText` | `id` is one value, which is its text. |
+| A variant | `payment` has the cases, and `payment.voucher.code` what a case holds. |
+
+A type with private fields has to allow profiling, with `Order is Profiled { may read }`, and `{ may read; skip card }` leaves a field out. A `Url` has to be left out, since it may hold a token that a table would show. So does any other type that std won't print or take apart, such as Html or a `json.Value`. If a list or a text of your own is `FromText`, and is profiled from another module, that line has to be `pub`.
+
 ## Options and keys
-`Profile.new` and `profiles.of` also take `Options { precision, quantile_capacity, common_capacity }`. The default precision of 14 gives 16,384 registers and a standard error of 0.8%. The default quantile capacity of 2,048 gives a rank error under 0.3% at four million values, and doubling it about halves that. With a tiny one, such as 8, the rank error can be more than the count. The default common capacity of 1,000 lists up to that many values, with a count error under 0.1% of the field's count. A field that's counted in full sorts its values for each quantile or mark, which takes seconds if it has millions.
+`Profile.new` and `profiles.of` also take `Options { precision, quantile_capacity, common_capacity }`.
 
-Values are hashed with SipHash, so keep the key from whoever sends the feed. Keep the estimates from them too, or change the key, since enough estimates show which values collide. `merge` fails with a `Mismatch` unless both profiles have the same key and options.
+- The precision is from 4 to 18. The default of 14 gives 16,384 registers, and an estimate then has a standard error of 0.8%.
+- The quantile capacity is at least 2. The default of 2,048 gives a rank error under 0.3% at four million values, and doubling it about halves that. With a tiny one, such as 8, the rank error can be more than the count.
+- The common capacity is at least 1. The default of 1,000 lists up to that many values, with a count error under 0.1% of the field's count.
 
-## Memory
+Values are hashed with SipHash, under a key from `new_key`. You can instead pass 16 secret random bytes of your own to `HashKey.from_bytes`, which needs no `may use Random`. Keep the key from whoever sends the feed. Keep the estimates from them too, or change the key, since enough estimates show which values collide. A profile keeps some of the values themselves, so guard it as you do the records.
+
+`merge` fails with a `Mismatch` unless both profiles have the same key and options.
+
+## Time and memory
+A field that's counted in full sorts its values for each quantile or mark. If you raise the common capacity so far that it has millions, each of those takes seconds, and a hundred quantiles take minutes.
+
 Values are kept whole, so a field of long texts takes about their size times the number that it holds. A field that's counted in full holds each different value once, however often it repeats.
 
 Any other field holds up to the common capacity's number of values for its list, and more for its quantiles, among which a value may repeat. Those grow by up to one quantile capacity each time that the count doubles. With the default options, expect about these:
@@ -152,6 +144,40 @@ Any other field holds up to the common capacity's number of values for its list,
 | 4,000,000 | 15,000 | 1.5 GB |
 
 Asking for a quantile or a table copies them, which can briefly double that. To hold fewer, lower both capacities, or skip the field.
+
+## Which ranges get a bitmap
+A field gets a bitmap if its declared range has fewer values than a sketch has registers. That covers a Bool, a u8 or a variant too. A range may be declared in a `where` on the field, on its type or on a record around it:
+
+| Written as | For example |
+|-|-|
+| Comparisons | `1 <= it <= 12`, `0 <= start < end <= 100`, `'A' <= it <= 'F'`, `'\u{400}' <= it <= '\u{8ff}'`, `1 <= it.size <= 4`, `18 <= it.age <= 120` |
+| A pattern | `it is 0..=100`, `it is 1 \| 2 \| 4`, `it is '\t' \| ','`, `weekday is none \| 1..=7`, `tutor?.age is none \| 18..=70` |
+| Those, joined by `and` or `or` | `1 <= a <= 5 and 1 <= b <= 5`, `1 <= it <= 12 and it != 3`, `1 <= month <= 12 and if closed { … }` |
+
+An end that's written out is seen in each of those, and so is arithmetic on durations that are written out, such as `2 * 5ms`. An end that's a named constant, or arithmetic on whole numbers, is only seen in a condition that does nothing but compare one field with its ends. So write `where 1 <= a <= top, 1 <= b <= top`, with a comma in place of `and`. Even then, these ends can't be known:
+
+| An end that's | For example |
+|-|-|
+| Arithmetic on a constant that's a Decimal or a Duration | `it <= limit * 2` |
+| A call other than `min` or `max`, or a constant that's computed by one | `it <= Usd(3)`, or `it <= top` after `const top = top_of()` |
+| The size of a constant List | `it < names.size` |
+| A type's size parameter | `type Upto<n> = Int where 0 <= it <= n` |
+| Named or computed, for a Char, a nested field, a `.value` or a SortedSet's size | `it <= last_letter`, `it.age <= oldest`, `packet.value.size <= top` |
+| Named or computed, below the size of a slice, a SortedMap or a collection in a Box or a Frozen | `fewest <= items.size` |
+
+A range isn't followed from one condition or `and` to the next, so `0 <= start, start < end, end <= 100` gives neither field both ends. Write it as one chain. Nor is a range seen inside an `if` or a `match`, or in a condition that has both one of those and an `or`. A field is profiled as if an end that isn't seen hadn't been declared, so `bitmap_size()` is then usually none.
+
+## Numbers that are kept as text
+A type that's profiled as its text, and says `is_number = true` in its `FromText` line, sorts as a number. So does a distinct or refined text or list that says so, but not a variant, a distinct number or a record with public fields. Such a value is still listed and marked as it prints, as in `:text("45,000")`.
+
+| It prints as | For example | And sorts |
+|-|-|-|
+| Digits, with or without a sign, commas, a point, and an exponent that fits in an Int | `7`, `+007`, `-45,000`, `1,234.50`, `.5`, `1e-7`, `2.5E+3` | By its value. A comma is always a thousands mark, so `1,5` is fifteen. |
+| `NaN` | | Not at all, since it's missing. |
+| Anything else that starts with `-` | `-Infinity`, `-9%` | Before every number, in byte order. |
+| Anything else | `Infinity`, `9%`, `$5`, `1 000` | After every number, in byte order, so `10%` comes before `9%`. |
+
+Two ways to print one number, such as `1000` and `1,000`, are different values that sort side by side.
 
 ## What's proved
 These rules hold after any adds, merges and marks. A marked occurrence no longer counts as a value that its field was given.
@@ -167,7 +193,7 @@ These rules hold after any adds, merges and marks. A marked occurrence no longer
 - A field that has values has a least and a greatest. It was given both, and nothing beyond them. The same goes for quantiles 0 and 1.
 - Each listed value occurred, and higher counts come first. A listed count is never too high, and is short by at most the count error. A value that isn't listed occurred no more often than that error.
 - The count error is 0 just when the field is counted in full. A field with no bitmap lists no more values than the common capacity, and its count error is at most its count divided by one more than that capacity.
-- Between calls, a field that's counted in full holds just one copy of each different value. How many bytes that takes is only tested.
+- Between calls, a field that's counted in full holds just one copy of each different value.
 
 **Merges, marks and keys**
 - After `merge`, each field has just the values of both batches, and its present and missing counts are their sums. A merge is refused just when the keys or options differ, and then it changes nothing.
@@ -180,25 +206,20 @@ These rules hold after any adds, merges and marks. A marked occurrence no longer
 - The month has 12 bits, and its distinct count and its median are exact.
 - If the optional number is counted in full, marking a placeholder in it always works. Each field then has the values and the missing count that it would have had if the placeholder had been `none`.
 
-**Where the proofs stop.** These are only tested, apart from what's said of the sample:
-- Finding a type's paths and ranges, and sending each value to the right field.
-- Converting values. A field keeps each one as a whole number or a text, and the rules above are about those. Turning your value into that form and back isn't proved, whether you add it or mark it.
-- How close an estimate is, that a marked value leaves no trace in it, and that the rank error is small.
-- Which values suit which fields for marking, and the reason that a refusal gives.
-- That a call doesn't panic. The rules are about calls that return.
-
 The rules about a whole `Profile<R>` are proved for sample types. If your program's own claims rely on one, Stet proves it again for your R.
 
-## What's checked at run time
-- A value that's outside its field's bitmap panics, so a range that was misread can't give a wrong exact count.
+One more rule is checked on every call. A value that's outside its field's bitmap panics, so a range that was misread can't give a wrong exact count.
 
 ## What's only tested
-- Each path has exactly one profile, there are no others, and each value goes to its own path's. Merged profiles of generated records are compared with a plain model, and each kind of collection with its own size and items. A file name, and a distinct list or array that's read from text, is compared with its text.
-- Declared ranges are found, for each integer type and each form in the first table of ranges. Each escape has its character's code, and generated arithmetic on durations has its result. For generated conditions, no value that meets one is outside the range that's found. A range goes to the field that it names, through each kind of wrapper. A type's own `size` or `is_empty` method gives no range. A record with a thousand ranges builds quickly.
-- The whole number or the text that's kept for a number, a time or a Char sorts as the value does, and turns back into it. That's tried on generated numbers in each form that's listed above. Any other value that's kept as text sorts as that text, so the address 10.0.0.1 comes before 9.0.0.1.
-- Estimates are within three standard errors, and merging gives the same estimate as profiling the batches together.
-- A field's list has no value twice, and its ties go to the lesser value. Merging gives the same extremes as profiling the batches together, and for a field that's counted in full, the same list and quantiles.
-- A value of each kind can be marked in the form in which it's listed. After generated adds, merges and marks, a profile is compared with one whose marked values were `none`, and has the same estimates too.
-- The stated rank error is small, and a quantile sketch holds few of its values. A few long texts take under 50 MB, however they're repeated, merged and marked.
-- A hash depends on every bit of the key and on the whole value. Values that are crafted against one key don't skew a count under another.
-- `fields()`, `get`, `table()` and `common_table()` show the right fields, values and numbers.
+Apart from what's proved of the sample record, everything in this list is only tested.
+
+- **Finding a type's paths, and sending each value to the right field.** Each path has exactly one profile, there are no others, and each value goes to its own path's. Merged profiles of generated records are compared with a plain model, and each kind of collection with its own size and items. A file name, and a distinct list or array that's read from text, is compared with its text.
+- **Finding the ranges.** Declared ranges are found, for each integer type and each form in the first table of ranges. Each escape has its character's code, and generated arithmetic on durations has its result. For generated conditions, no value that meets one is outside the range that's found. A range goes to the field that it names, through each kind of wrapper. A type's own `size` or `is_empty` method gives no range. A record with a thousand ranges builds quickly.
+- **Converting values.** A field keeps each value as a whole number or a text, and the proved rules are about those. Turning your value into that form and back isn't proved, whether you add it or mark it. The whole number or the text that's kept for a number, a time or a Char sorts as the value does, and turns back into it. That's tried on generated numbers in each form that's listed above. Any other value that's kept as text sorts as that text, so the address 10.0.0.1 comes before 9.0.0.1.
+- **How close an estimate is.** Estimates are within three standard errors, and merging gives the same estimate as profiling the batches together.
+- **The lists, and what merging keeps the same.** A field's list has no value twice, and its ties go to the lesser value. Merging gives the same extremes as profiling the batches together, and for a field that's counted in full, the same list and quantiles.
+- **Which values suit which fields for marking, and the reason that a refusal gives.** A value of each kind can be marked in the form in which it's listed. After generated adds, merges and marks, a profile is compared with one whose marked values were `none`. It has the same estimates too, so a marked value leaves no trace in them.
+- **How small the rank error and the memory are.** The stated rank error is small, and a quantile sketch holds few of its values. A few long texts take under 50 MB, however they're repeated, merged and marked.
+- **The hashes.** A hash depends on every bit of the key and on the whole value. Values that are crafted against one key don't skew a count under another.
+- **What's shown.** `fields()`, `get`, `table()` and `common_table()` show the right fields, values and numbers.
+- **That a call doesn't panic.** The proved rules are about calls that return.
