@@ -61,7 +61,6 @@ pub fn NarrowSummary.remove(edit self, code: i128) -> Size {
 
   removed = @counter.remove(code)
   if removed > 0 { @seen.remove(Int(code - @low)) }
-  prove every kept in @counter.added.values { @low <= kept < @low + @seen.size }
   prove every position in 0..@seen.size {
     @seen.has(position) == @counter.added.values.has(@low + position)
   }

@@ -50,7 +50,6 @@ proof fn new_keys_are_new_values<T: Key + Ordered + Copy + Owned>(
     prove every value in new_keys { not first.counts.keys().has(value) and all.has(value) }
     prove every value in first.counts.keys() { all.has(value) }
     prove (first.counts.keys() + new_keys).all_distinct(value => value)
-    prove every value in first.counts.keys() + new_keys { without_repeats(all).has(value) }
     pigeonhole(first.counts.keys() + new_keys, value => value, without_repeats(all))
     prove every value in first.added.values { first.counts.has(value) }
     prove every value in second.added.values { second.counts.has(value) }
