@@ -168,7 +168,7 @@ An end that's written out is seen in each of those, and so is arithmetic on dura
 A range isn't followed from one condition or `and` to the next, so `0 <= start, start < end, end <= 100` gives neither field both ends. Write it as one chain. Nor is a range seen inside an `if` or a `match`, or in a condition that has both one of those and an `or`. A field is profiled as if an end that isn't seen hadn't been declared, so `bitmap_size()` is then usually none.
 
 ## Numbers that are kept as text
-A type that's profiled as its text, and says `is_number = true` in its `FromText` line, sorts as a number. So does a distinct or refined text or list that says so, but not a variant, a distinct number or a record with public fields. Such a value is still listed and marked as it prints, as in `:text("45,000")`.
+A type that's profiled as its text, and says `is_number = true` in its `FromText` line, sorts as a number. So does a distinct or refined text or list that says so. Such a value is still listed and marked as it prints, as in `:text("45,000")`. Any other type keeps its own order, whatever it says.
 
 | It prints as | For example | And sorts |
 |-|-|-|
