@@ -43,7 +43,8 @@ pub fn Counter.new(capacity: Size) -> Counter<T> {
   Counter { capacity }
 }
 
-pub fn Counter.add(edit self, value: T) {
+// Unless this is inline, adding to a field that has a bitmap is about 6% slower.
+pub inline fn Counter.add(edit self, value: T) {
   claim @added.values == old @added.values + [value] and @capacity == old @capacity
 
   @added = proof_only(History { values: @added.values + [value] })

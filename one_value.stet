@@ -19,7 +19,8 @@ fn kind_of_printed<T: FromText>() -> Kind {
   if T.is_number { :number_as_text } else { :text }
 }
 
-fn add_as_text(kind: Kind, text: Str, edit tally: Tally, at: Size) {
+// It's inline so that the kind, which is a constant for each type, isn't tested for each value.
+inline fn add_as_text(kind: Kind, text: Str, edit tally: Tally, at: Size) {
   if kind is :text {
     tally.add_text(at, text)
   } else if text == "NaN" {
