@@ -225,7 +225,7 @@ internal fn Field.add_code(edit self, code: i128, key: HashKey) {
 
   match edit @summary {
     :narrow_numbers(summary) => summary.add(code)
-    :numbers(summary) => summary.add(code, key.hash_number(code))
+    :numbers(summary) => summary.add(code, key)
     :counts_only | :texts(_) => panic("this kind of field has no codes")
   }
 
@@ -238,7 +238,7 @@ internal fn Field.add_text(edit self, text: Str, key: HashKey) {
   claim @is_like(old self) and @codes() == (old self).codes()
 
   :texts(texts) = edit @summary else panic("this kind of field has no texts")
-  summary.add_text(edit texts, text, key.hash_text(text))
+  summary.add_text(edit texts, text, key)
   @count += 1
 }
 
@@ -255,9 +255,8 @@ internal fn Field.mark_missing(edit self, value: Value, key: HashKey) -> Size fa
   moved = match edit @summary {
     :counts_only => panic("a nested record is refused")
     :narrow_numbers(summary) => summary.remove(code_of_value(value) else return 0)
-    :numbers(summary) =>
-      summary.remove(code_of_value(value) else return 0, code => key.hash_number(code))
-    :texts(summary) => summary.remove(@kind.text_of_value(value), text => key.hash_text(text))
+    :numbers(summary) => summary.remove(code_of_value(value) else return 0, key)
+    :texts(summary) => summary.remove(@kind.text_of_value(value), key)
   }
 
   @count -= moved

@@ -1,4 +1,5 @@
 import ./bounds { unbounded }
+import ./summary { Hashed }
 
 const key = HashKey.from_bytes([1; 16])
 
@@ -57,7 +58,7 @@ test "an estimate is never more than the count" {
   }
 }
 
-fn options_of<T: Key + Ordered + Copy + Owned>(summary: Summary<T>) -> Options {
+fn options_of<T: Hashed + Key + Ordered + Copy + Owned>(summary: Summary<T>) -> Options {
   Options {
     precision: summary.hyperloglog.precision,
     quantile_capacity: summary.quantiles.capacity,

@@ -6,12 +6,24 @@
 
 import ./answers { DistinctCount }
 import ./counter { Counter, distinct_count }
+import ./hash_key { HashKey }
 import ./hyperloglog { HyperLogLog }
 import ./options { Options }
 import ./quantiles { QuantileSketch, is_greatest, is_least, is_near_rank }
 import ./refusal { Refusal }
 
-pub type Summary<T: Key + Ordered + Copy + Owned> {
+pub trait Hashed { hash(self, key: HashKey) -> u64 }
+
+i128 is Hashed {
+  fn hash(self, key: HashKey) -> u64 { key.hash_number(self) }
+}
+
+Text is Hashed {
+  fn hash(self, key: HashKey) -> u64 { key.hash_text(self) }
+}
+
+// Every call on one summary has to be given the same key.
+pub type Summary<T: Hashed + Key + Ordered + Copy + Owned> {
   pub readonly counter: Counter<T>,
 
   // This has a fixed size, and so is given every value from the start.
@@ -69,10 +81,10 @@ pub fn Summary.rank_error(self) -> Size {
   if @counter.is_exact() { 0 } else { @quantiles.rank_error() }
 }
 
-pub fn Summary.add(edit self, value: T, hash: u64) {
+pub fn Summary.add(edit self, value: T, key: HashKey) {
   claim @values() == (old self).values() + [value] and @counter.capacity == old @counter.capacity
 
-  @hyperloglog.add(hash)
+  @hyperloglog.add(value.hash(key))
   if not @counter.has_room_for(value) {
     if @counter.is_exact() { @quantiles = @quantiles_from_counter() }
     @quantiles.add(value)
@@ -82,11 +94,11 @@ pub fn Summary.add(edit self, value: T, hash: u64) {
 }
 
 // This is `add` for a borrowed text, which is only copied if it's kept. See `counter.add_text`.
-pub fn add_text(edit summary: Summary<Text>, text: Str, hash: u64) {
+pub fn add_text(edit summary: Summary<Text>, text: Str, key: HashKey) {
   claim summary.values() == (old summary).values() + [text]
   claim summary.counter.capacity == old summary.counter.capacity
 
-  summary.hyperloglog.add(hash)
+  summary.hyperloglog.add(key.hash_text(text))
   if not counter.has_room_for_text(summary.counter, text) {
     if summary.counter.is_exact() { summary.quantiles = summary.quantiles_from_counter() }
     summary.quantiles.add(text)
@@ -95,7 +107,7 @@ pub fn add_text(edit summary: Summary<Text>, text: Str, hash: u64) {
   counter.add_text(edit summary.counter, text)
 }
 
-// `other` has to have the same options, and its hashes the same key.
+// `other` has to have the same options and the same key.
 pub fn Summary.merge(edit self, other: Summary<T>) {
   claim @values() == (old self).values() + other.values()
   claim @counter.capacity == old @counter.capacity
@@ -120,9 +132,8 @@ fn Summary.quantiles_from_counter(self) -> QuantileSketch<T> {
   @counter.quantile_sketch(@quantiles.capacity)
 }
 
-// Forgets each occurrence of a value, and returns how many there were. `hash` has to give what each
-// value was added with.
-pub fn Summary.remove(edit self, value: T, hash: pure fn(T) -> u64) -> Size fails Refusal {
+// Forgets each occurrence of a value, and returns how many there were.
+pub fn Summary.remove(edit self, value: T, key: HashKey) -> Size fails Refusal {
   spec earlier = (old self).values()
   claim succeeds == ((old self).counter.is_exact() or is_beyond(earlier, value))
   claim if fails { identical(self, old self) }
@@ -146,6 +157,6 @@ pub fn Summary.remove(edit self, value: T, hash: pure fn(T) -> u64) -> Size fail
 
   // A HyperLogLog can't forget a value, so it's made again from those that are left.
   @hyperloglog = HyperLogLog(@hyperloglog.precision)
-  for (kept, _) in @counter.commonest() { @hyperloglog.add(hash(kept)) }
+  for (kept, _) in @counter.commonest() { @hyperloglog.add(kept.hash(key)) }
   removed
 }
